@@ -1,0 +1,22 @@
+// Trees and their places. Lengths are whole millimeters, as in the old module, so that no rounding
+// decides whether a tree is in reach.
+
+// 100,000 km either way, which is enough for any map projection.
+pub type Coordinate = Int where -100_000_000_000 <= it <= 100_000_000_000
+
+// Up to 1,000 km, which keeps a squared distance inside 64 bits.
+pub type Radius = Int where 1 <= it <= 1_000_000_000
+
+pub type Centimeters = Decimal(3)
+
+// Measured at breast height.
+pub type Diameter = Centimeters where 0 < it <= 10_000
+
+pub data Point { x: Coordinate, y: Coordinate }
+
+pub type Status = alive(Diameter) | dead
+
+// A tree as one census found it.
+pub data Tree { position: Point, status: Status }
+
+pub fn Tree.is_alive(self) -> Bool { @status is :alive(_) }
