@@ -1,5 +1,6 @@
 // Trees for the other tests.
-import ./trees { Coordinate, Diameter, Point, Tree }
+import random
+import ./trees { Centimeters, Coordinate, Diameter, Point, Tree }
 
 pub fn living(x: Coordinate, y: Coordinate, diameter: Diameter = 10) -> Tree {
   Tree { position: Point { x, y }, status: :alive(diameter) }
@@ -7,4 +8,26 @@ pub fn living(x: Coordinate, y: Coordinate, diameter: Diameter = 10) -> Tree {
 
 pub fn dead(x: Coordinate, y: Coordinate) -> Tree {
   Tree { position: Point { x, y }, status: :dead }
+}
+
+// A tree on a small lattice, so that generated trees often share a spot, lie on a cell's border, or
+// are exactly the radius apart.
+pub data Planting { column: Step, row: Step, diameter: Diameter, fate: Fate }
+pub type Step = Int where -6 <= it <= 6
+pub type Fate = thriving | struggling | dead
+
+pub fn Planting.tree(self, spacing: Int) -> Tree {
+  x = @column * spacing
+  y = @row * spacing
+  if @fate is :dead { dead(x, y) } else { living(x, y, @diameter) }
+}
+
+// Trees scattered evenly over a square of `side` millimeters. A tenth of them are dead.
+pub fn scattered(count: Int, side: Int, seed: u64) -> List<Tree> {
+  var rng = random.new(seed)
+  List.filled_by(count, _ => {
+    x = rng.below(side + 1)
+    y = rng.below(side + 1)
+    if rng.below(10) == 0 { dead(x, y) } else { living(x, y, Centimeters(10 + rng.below(30))) }
+  })
 }
