@@ -1,5 +1,18 @@
 // Finds each tree's neighbors without looking at every pair.
-import ./trees { Point, Radius, Tree }
+part proofs/grid
+
+import ./trees { Coordinate, Point, Radius, Tree }
+
+// The old module's rule for whether `other` is a neighbor of `focal`.
+pub spec fn competes(trees: [Tree], radius: Int, focal: Int, other: Int) -> Bool {
+  if not (0 <= focal < trees.size and 0 <= other < trees.size) { return false }
+  dx = trees[other].position.x - trees[focal].position.x
+  dy = trees[other].position.y - trees[focal].position.y
+  other != focal
+    and trees[focal].is_alive()
+    and trees[other].is_alive()
+    and dx * dx + dy * dy <= radius * radius
+}
 
 data Cell { column: Int, row: Int }
 
@@ -15,10 +28,15 @@ pub type Grid {
   pub readonly radius: Radius,
   cells: Map<Cell, List<Int>>,
 }
+  claim is_filed(@cells, @trees, @radius, @trees.size)
 
 pub fn Grid.new(take trees: List<Tree>, radius: Radius) -> Grid {
+  claim result.trees == old trees and result.radius == radius
+
   var cells = Map<Cell, List<Int>>()
   for index, tree in trees {
+    invariant is_filed(cells, trees, radius, index)
+
     if tree.is_alive() {
       cells.get_or_insert(cell_of(tree.position, radius), []).push(index)
     }
@@ -28,6 +46,9 @@ pub fn Grid.new(take trees: List<Tree>, radius: Radius) -> Grid {
 }
 
 fn is_in_reach(from: Point, to: Point, radius: Radius) -> Bool {
+  claim result
+    == ((to.x - from.x) * (to.x - from.x) + (to.y - from.y) * (to.y - from.y) <= radius * radius)
+
   dx = to.x - from.x
   dy = to.y - from.y
   dx.abs() <= radius and dy.abs() <= radius and dx * dx + dy * dy <= radius * radius
@@ -37,23 +58,66 @@ fn is_in_reach(from: Point, to: Point, radius: Radius) -> Bool {
 // order, and a sum of floats in any other could differ in its last digit.
 pub fn Grid.neighbors(self, focal: Int) -> List<Int> {
   require 0 <= focal < @trees.size
+  claim every other in result { competes(@trees, @radius, focal, other) }
+  claim every other in 0..@trees.size {
+    if competes(@trees, @radius, focal, other) { result.has(other) }
+  }
+
+  claim every at in 1..result.size { result[at - 1] < result[at] }
+
+  // Whatever the rule says, no tree competes with itself or with a dead one.
+  claim not result.has(focal)
+  claim every other in result { 0 <= other < @trees.size and @trees[other].status != :dead }
 
   var found = List<Int>()
   if not @trees[focal].is_alive() { return found }
 
   center = @trees[focal].position
   home = cell_of(center, @radius)
+  prove every other in 0..@trees.size {
+    if competes(@trees, @radius, focal, other) {
+      are_adjacent(home, cell_of(@trees[other].position, @radius))
+    }
+  } by {
+    reach_is_one_cell(center, @trees[other].position, @radius)
+  }
+
   for column in home.column - 1..home.column + 2 {
+    invariant @has_found(found, focal, column, home.row - 1)
+
     for row in home.row - 1..home.row + 2 {
-      members = @cells.get(Cell { column, row }) else continue
-      for other in members {
-        if other != focal and is_in_reach(center, @trees[other].position, @radius) {
-          found.push(other)
-        }
-      }
+      invariant @has_found(found, focal, column, row)
+
+      found.append(@neighbors_in(Cell { column, row }, focal))
     }
   }
 
   found.sort()
   found
+}
+
+fn Grid.neighbors_in(self, cell: Cell, focal: Int) -> List<Int> {
+  require 0 <= focal < @trees.size and @trees[focal].is_alive()
+  claim every other in result {
+    competes(@trees, @radius, focal, other) and cell_of(@trees[other].position, @radius) == cell
+  }
+
+  claim every other in 0..@trees.size {
+    if competes(@trees, @radius, focal, other)
+        and cell_of(@trees[other].position, @radius) == cell {
+      result.has(other)
+    }
+  }
+
+  claim has_no_repeats(result)
+
+  center = @trees[focal].position
+  members = @cells.get(cell) else return []
+  prove every other in 0..@trees.size {
+    if @trees[other].is_alive() and cell_of(@trees[other].position, @radius) == cell {
+      members.has(other)
+    }
+  }
+
+  members.filter(other => other != focal and is_in_reach(center, @trees[other].position, @radius))
 }
