@@ -1,0 +1,90 @@
+// The ground that was mapped: a rectangular plot, less any gaps that the crew didn't survey.
+part proofs/ground
+
+import ./trees { Coordinate, Point, Radius }
+
+pub data Rectangle { west: Coordinate, south: Coordinate, east: Coordinate, north: Coordinate }
+  where west < east and south < north
+
+pub type GapError = outside_plot | overlapping
+
+GapError is Shown {
+  fn text(self) -> LogLine {
+    match self {
+      :outside_plot => "a gap reaches outside the plot"
+      :overlapping => "two gaps overlap"
+    }
+  }
+}
+
+fn Rectangle.encloses(self, inner: Rectangle) -> Bool {
+  @west <= inner.west and inner.east <= @east and @south <= inner.south and inner.north <= @north
+}
+
+// Sharing only a border doesn't count.
+fn Rectangle.overlaps(self, other: Rectangle) -> Bool {
+  @west < other.east and other.west < @east and @south < other.north and other.south < @north
+}
+
+// Whether the circle covers some area of this rectangle. Only touching it doesn't count.
+fn Rectangle.is_reached(self, center: Point, radius: Radius) -> Bool {
+  dx = max(max(@west - center.x, center.x - @east), 0)
+  dy = max(max(@south - center.y, center.y - @north), 0)
+  dx < radius and dy < radius and dx * dx + dy * dy < radius * radius
+}
+
+// Whether this holds the square millimeter whose southwest corner is at x and y.
+fn Rectangle.has_square(self, x: Int, y: Int) -> Bool {
+  @west <= x < @east and @south <= y < @north
+}
+
+// The gaps are inside the plot and don't overlap, so each can be subtracted from it separately.
+pub type Ground { pub readonly plot: Rectangle, pub readonly gaps: List<Rectangle> }
+
+pub fn Ground.new(plot: Rectangle, take gaps: List<Rectangle>) -> Ground {
+  claim if succeeds { result.plot == plot and result.gaps == old gaps }
+
+  for index, gap in gaps {
+    if not plot.encloses(gap) { fail GapError.outside_plot }
+    if gaps[..index].any(earlier => earlier.overlaps(gap)) { fail GapError.overlapping }
+  }
+
+  Ground { plot, gaps }
+}
+
+fn Ground.is_mapped(self, x: Int, y: Int) -> Bool {
+  @plot.has_square(x, y) and not @gaps.any(gap => gap.has_square(x, y))
+}
+
+// Whether a tree here stands on mapped ground, which includes its border.
+pub fn Ground.holds(self, point: Point) -> Bool {
+  Point { x, y } = point
+  @is_mapped(x, y) or @is_mapped(x - 1, y) or @is_mapped(x, y - 1) or @is_mapped(x - 1, y - 1)
+}
+
+// Whether a neighborhood covers any of the square millimeter at x and y.
+spec fn covers(center: Point, radius: Int, x: Int, y: Int) -> Bool {
+  dx = if x >= center.x { x - center.x } else { center.x - (x + 1) }
+  dy = if y >= center.y { y - center.y } else { center.y - (y + 1) }
+  dx * dx + dy * dy < radius * radius
+}
+
+pub spec fn Ground.is_all_mapped(self, center: Point, radius: Int) -> Bool {
+  every x: Int {
+    every y: Int {
+      if covers(center, radius, x, y) { @is_mapped(x, y) }
+    }
+  }
+}
+
+// Whether all the ground within `radius` of `center` is mapped.
+pub fn Ground.surrounds(self, center: Point, radius: Radius) -> Bool {
+  claim result == @is_all_mapped(center, radius)
+
+  proof if @is_all_mapped(center, radius) { reaching_out_is_unmapped(self, center, radius) }
+  @plot.west <= center.x - radius
+    and center.x + radius <= @plot.east
+    and @plot.south <= center.y - radius
+    and center.y + radius <= @plot.north
+    and not @gaps.any(gap => gap.is_reached(center, radius))
+}
