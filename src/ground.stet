@@ -27,7 +27,7 @@ fn Rectangle.overlaps(self, other: Rectangle) -> Bool {
 }
 
 // Whether the circle covers some area of this rectangle. Only touching it doesn't count.
-fn Rectangle.is_reached(self, center: Point, radius: Radius) -> Bool {
+pub fn Rectangle.is_reached(self, center: Point, radius: Radius) -> Bool {
   dx = max(max(@west - center.x, center.x - @east), 0)
   dy = max(max(@south - center.y, center.y - @north), 0)
   dx < radius and dy < radius and dx * dx + dy * dy < radius * radius
