@@ -1,0 +1,158 @@
+// Reads a forest's inventory: a CSV file with one row for each tree in each census.
+import csv
+import ./trees { Centimeters, Diameter, Meters, Point, Status, Tree }
+
+pub data Record { line: Int, tag: Text, census: Int, tree: Tree }
+
+// The records are in the order of the file.
+pub data Census { number: Int, records: List<Record> }
+
+pub data MissingColumn { name: Text }
+pub data BadRecord { line: Int, problem: Problem }
+
+pub type Problem =
+  | no_tag
+  | bad_diameter
+  | repeated_tag(earlier_line: Int)
+  | already_dead(death_line: Int)
+
+pub fn BadRecord.message(self) -> Text {
+  reason = match @problem {
+    :no_tag => "the tag is empty"
+    :bad_diameter => "a living tree needs a dbh above 0 and up to 10000, with at most 3 decimals"
+    :repeated_tag(line) => "this tag is already in this census, on line {line}"
+    :already_dead(line) => "this tree is alive, but was dead in an earlier census, on line {line}"
+  }
+
+  "line {@line}: {reason}"
+}
+
+type StatusWord = alive | dead
+
+// The diameter stays text, because a dead tree's isn't read and is often blank, 0 or NA.
+data Row { tag: Text, census: Int, x: Meters, y: Meters, dbh: Text, status: StatusWord }
+
+Row is csv.Csv
+
+fn parse_diameter(text: Str) -> Diameter? { Diameter.of(try Centimeters.read(text)) }
+
+fn Row.record(self, line: Int) -> Record {
+  if @tag.is_empty() { fail BadRecord { line, problem: :no_tag } }
+  status: Status = match @status {
+    :alive => :alive(parse_diameter(@dbh) else fail BadRecord { line, problem: :bad_diameter })
+    :dead => :dead
+  }
+
+  position = Point { x: @x.units, y: @y.units }
+  Record { line, tag: @tag, census: @census, tree: Tree { position, status } }
+}
+
+fn read_records(text: Str) -> List<Record> {
+  var reader = csv.named_reader(text, ','), records = List<Record>()
+  reader.rename_columns(name => name.trim().lower_ascii())
+  for column in csv.column_names<Row>() {
+    if not reader.names.has(column) { fail MissingColumn { name: column } }
+  }
+
+  while reader.next() {
+    // A spreadsheet saves an empty row as commas.
+    if reader.row.all(cell => cell.is_blank()) { continue }
+    row = reader.decode<Row>(csv.RecordOptions { trim_cells: true })
+    records.push(row.record(reader.line))
+  }
+
+  records
+}
+
+// Two rows for one tree would make it its own neighbor.
+fn refuse_repeats(records: [Record]) {
+  claim succeeds == has_no_repeats(records)
+
+  var seen = Map<(Text, Int), Int>()
+  for at, record in records {
+    invariant every key, index in seen {
+      0 <= index < at and key == (records[index].tag, records[index].census)
+    }
+
+    if seen.get((record.tag, record.census)) is some(earlier) {
+      fail BadRecord { line: record.line, problem: :repeated_tag(records[earlier].line) }
+    }
+
+    seen[(record.tag, record.census)] = at
+  }
+}
+
+// A tree that comes back to life would compete after its death.
+fn refuse_revivals(records: [Record]) {
+  claim succeeds == has_no_revivals(records)
+
+  var first_deaths = Map<Text, Int>()
+  for at, record in records {
+    invariant every tag, index in first_deaths {
+      0 <= index < at and records[index].tag == tag and not records[index].tree.is_alive()
+    }
+
+    invariant every done in records[..at] {
+      if not done.tree.is_alive() {
+        first_deaths.get(done.tag) is some(first) and records[first].census <= done.census
+      }
+    }
+
+    if record.tree.is_alive() { continue }
+    if first_deaths.get(record.tag) is some(death) and records[death].census <= record.census {
+      continue
+    }
+
+    first_deaths[record.tag] = at
+  }
+
+  for record in records {
+    death = first_deaths.get(record.tag) else continue
+    if record.tree.is_alive() and records[death].census < record.census {
+      fail BadRecord { line: record.line, problem: :already_dead(records[death].line) }
+    }
+  }
+}
+
+spec fn has_no_repeats(records: [Record]) -> Bool {
+  every a in 0..records.size {
+    every b in 0..a {
+      records[a].tag != records[b].tag or records[a].census != records[b].census
+    }
+  }
+}
+
+spec fn has_no_revivals(records: [Record]) -> Bool {
+  every earlier in records {
+    every later in records {
+      if earlier.tag == later.tag
+          and earlier.census < later.census
+          and earlier.tree.status == :dead {
+        later.tree.status == :dead
+      }
+    }
+  }
+}
+
+fn into_censuses(records: [Record]) -> List<Census> {
+  claim succeeds == (has_no_repeats(records) and has_no_revivals(records))
+  claim if succeeds {
+    every census in result {
+      census.records == records.filter(record => record.census == census.number)
+    }
+  }
+
+  refuse_repeats(records)
+  refuse_revivals(records)
+
+  var censuses = List<Census>()
+  for number, members in take records.group_by(record => record.census) {
+    censuses.push(Census { number, records: members })
+  }
+
+  censuses.sort_by(census => census.number)
+  censuses
+}
+
+// Returns the censuses from earliest to latest.
+pub fn read(text: Str) -> List<Census> { into_censuses(read_records(text)) }

@@ -1,0 +1,64 @@
+import ./samples { dead, living }
+
+const header = "tag,census,x,y,dbh,status\n"
+
+test "rows are grouped into censuses, earliest first" {
+  rows = "b,2015,1.5,-2,30.1,alive\na,2010,0,0.001,8,alive\na,2015,0,0.001,NA,dead\n"
+  expect read(header + rows) == [
+    Census {
+      number: 2010,
+      records: [Record { line: 3, tag: "a", census: 2010, tree: living(0, 1, 8) }],
+    },
+    Census {
+      number: 2015,
+      records: [
+        Record { line: 2, tag: "b", census: 2015, tree: living(1500, -2000, 30.1) },
+        Record { line: 4, tag: "a", census: 2015, tree: dead(0, 1) },
+      ],
+    },
+  ]
+  expect read(header).is_empty()
+}
+
+test "a spreadsheet's export is read, whatever its other columns" {
+  text =
+    "\u{feff}Status,Species, DBH,Y,X,Census,Tag\r\nalive,\"oak, red\", 12 ,2,1,1, 007\r\n,,,,,,\r\n"
+  expect read(text)[0].records
+    == [Record { line: 2, tag: "007", census: 1, tree: living(1000, 2000, 12) }]
+}
+
+test "a missing column is refused, even with no rows" {
+  expect read("tag,census,x,y,dbh\n") fails MissingColumn { name: "status" }
+  expect read("") fails MissingColumn { name: "tag" }
+}
+
+test "a living tree needs a tag and a diameter" {
+  dbh = each("", "NA", "0", "-3", "10000.001", "1.0001")
+  expect read(header + "a,1,0,0,{dbh},alive") fails BadRecord { line: 2, problem: :bad_diameter }
+  expect read(header + " ,1,0,0,5,alive") fails BadRecord { line: 2, problem: :no_tag }
+}
+
+test "a cell that doesn't fit its column is refused" {
+  row = each(
+    "a,x,0,0,5,alive",
+    "a,1,,0,5,alive",
+    "a,1,0.0001,0,5,alive",
+    "a,1,0,1e9,5,alive",
+    "a,1,0,0,5,sick",
+  )
+  expect read(header + row) fails csv.RecordError { line: 2, .. }
+}
+
+test "a tag can't be in one census twice" {
+  expect read(header + "a,1,0,0,5,alive\na,2,0,0,5,alive\na ,1,9,9,,dead") fails BadRecord {
+    line: 4,
+    problem: :repeated_tag(2),
+  }
+}
+
+test "a dead tree can't come back, whatever the order of the rows" {
+  expect read(header + "a,4,0,0,,dead\na,3,0,0,5,alive\na,1,0,0,,dead") fails BadRecord {
+    line: 3,
+    problem: :already_dead(4),
+  }
+}
