@@ -1,5 +1,6 @@
 // Trees for the other tests.
 import random
+import ./inventory { Census, Record }
 import ./trees { Centimeters, Coordinate, Diameter, Point, Tree }
 
 pub fn living(x: Coordinate, y: Coordinate, diameter: Diameter = 10) -> Tree {
@@ -30,4 +31,16 @@ pub fn scattered(count: Int, side: Int, seed: u64) -> List<Tree> {
     y = rng.below(side + 1)
     if rng.below(10) == 0 { dead(x, y) } else { living(x, y, Centimeters(10 + rng.below(30))) }
   })
+}
+
+// Tags each tree by its index, as if the trees were on the lines after a header.
+pub fn census_of(forest: [Tree]) -> Census {
+  records = List.filled_by(forest.size, at => Record {
+    line: at + 2,
+    tag: "{at}",
+    census: 1,
+    tree: forest[at],
+  })
+
+  Census { number: 1, records }
 }

@@ -1,0 +1,125 @@
+// Scores and ranks one census: the grid finds the neighbors, the old module scores each pair, and
+// the correction makes up for unmapped ground.
+import ./correction { Millionths, Score, Share, corrected, mapped_share }
+import ./grid { Grid }
+import ./ground { Ground }
+import ./inventory { Census, Record }
+import ./old_module { OldModule, PairScore }
+import ./ranks { rank }
+import ./trees { Point, Radius }
+
+// With no ground, the edge correction is off.
+pub data Method { radius: Radius, ground: Ground? }
+
+pub data Unscorable { line: Int, reason: Reason }
+
+pub table Reason | message: Str {
+  off_the_map    | "this living tree isn't on mapped ground"
+  barely_mapped  | "too little of this tree's neighborhood is mapped to correct its score"
+  too_large      | "this tree's score is too large to hold"
+}
+
+// A tree's neighbors, as indexes into its census, and how much each one crowds it.
+pub data Competition { neighbors: List<Int>, pair_scores: List<PairScore> }
+
+pub fn Competition.of(grid: Grid, focal: Int) -> Competition {
+  require 0 <= focal < grid.trees.size
+  claim result.neighbors == grid.neighbors(focal)
+
+  neighbors = grid.neighbors(focal)
+  if neighbors.is_empty() { return Competition { neighbors, pair_scores: [] } }
+
+  rivals = neighbors.map(other => grid.trees[other])
+  Competition { neighbors, pair_scores: OldModule.pair_scores(grid.trees[focal], rivals) }
+}
+
+// Adds from first to last, as the old loop does.
+pub fn Competition.total(self) -> F64 {
+  var total = 0.0
+  for pair_score in @pair_scores { total += pair_score }
+  total
+}
+
+pub fn grid_of(census: Census, radius: Radius) -> Grid {
+  claim result.trees == census.records.map(record => record.tree) and result.radius == radius
+
+  Grid(census.records.map(record => record.tree), radius)
+}
+
+// A part of a score or all of it, before and after the correction.
+pub data Scores { before: Score, share: Share, after: Score }
+
+spec fn Method.needs_no_correction(self, position: Point) -> Bool {
+  if @ground is some(ground) { ground.is_all_mapped(position, @radius) } else { true }
+}
+
+pub fn Method.share_for(self, record: Record) -> Share {
+  ground = @ground else return 1
+  if not ground.holds(record.tree.position) {
+    fail Unscorable { line: record.line, reason: :off_the_map }
+  }
+
+  mapped_share(ground, record.tree.position, @radius)
+    else fail Unscorable { line: record.line, reason: :barely_mapped }
+}
+
+// Returns none if either score is too large.
+pub fn Scores.of(crowding: F64, share: Share) -> Scores? {
+  before = Score(try Millionths.from_float(crowding, :half_even))
+  Scores { before, share, after: try corrected(before, share) }
+}
+
+// A living tree's result. `index` is its place among the census's records.
+pub data Standing { index: Int, neighbor_count: Int, scores: Scores }
+
+fn standing_of(census: Census, grid: Grid, method: Method, index: Int) -> Standing {
+  require 0 <= index < census.records.size and index < grid.trees.size
+  claim if succeeds { result.index == index and result.is_fair(census, method) }
+
+  record = census.records[index]
+  share = method.share_for(record)
+  competition = Competition.of(grid, index)
+  scores = Scores.of(competition.total(), share)
+    else fail Unscorable { line: record.line, reason: :too_large }
+  Standing { index, neighbor_count: competition.neighbors.size, scores }
+}
+
+// The correction never lowers a score, and leaves it alone where there's nothing to correct.
+spec fn Standing.is_fair(self, census: Census, method: Method) -> Bool {
+  0 <= @index < census.records.size
+    and @scores.after >= @scores.before
+    and if method.needs_no_correction(census.records[@index].tree.position) {
+      @scores.after == @scores.before
+    } else {
+      true
+    }
+}
+
+// The three lists line up, and have an item for each living tree, in the order of the file.
+pub data Ranking { standings: List<Standing>, old_ranks: List<Int>, new_ranks: List<Int> }
+
+pub fn Ranking.of(census: Census, method: Method) -> Ranking {
+  claim if succeeds {
+    every standing in result.standings { standing.is_fair(census, method) }
+  }
+
+  claim if succeeds {
+    result.standings.map(standing => standing.index)
+      == range_list(0, census.records.size).filter(index => census.records[index].tree.is_alive())
+  }
+
+  claim if succeeds {
+    result.old_ranks == rank(result.standings.map(standing => standing.scores.before))
+      and result.new_ranks == rank(result.standings.map(standing => standing.scores.after))
+  }
+
+  grid = grid_of(census, method.radius)
+  var standings = List<Standing>()
+  for index, record in census.records {
+    if record.tree.is_alive() { standings.push(standing_of(census, grid, method, index)) }
+  }
+
+  old_ranks = rank(standings.map(standing => standing.scores.before))
+  new_ranks = rank(standings.map(standing => standing.scores.after))
+  Ranking { standings, old_ranks, new_ranks }
+}

@@ -1,0 +1,93 @@
+import ./ground { Rectangle }
+import ./samples { Planting, census_of, dead, living, scattered }
+import ./trees { Tree }
+
+fn square_plot(low: Int, high: Int) -> Method {
+  plot = Rectangle { west: low, south: low, east: high, north: high }
+  Method { radius: 6000, ground: Ground(plot, []) }
+}
+
+fn expect_old_scores(forest: [Tree], radius: Radius) {
+  grid = Grid(forest, radius)
+  for index, found in OldModule.score_all(forest, radius) {
+    competition = Competition.of(grid, index)
+    expect competition.neighbors == found.neighbors
+    expect competition.total().bits() == found.score.bits()
+  }
+}
+
+test "uncorrected scores are the old module's, to the last bit" (plantings: List<Planting>) {
+  expect_old_scores(plantings.map(planting => planting.tree(70)), 350)
+}
+
+test "so are those of a hectare of forest" { expect_old_scores(scattered(2000, 100_000, 2), 6000) }
+
+test "the correction moves an edge tree ahead of an inner one" {
+  forest = [
+    living(0, 50_000),
+    dead(1000, 50_000),
+    living(4000, 50_000),
+    living(50_000, 50_000),
+    living(53_000, 50_000),
+  ]
+  ranking = Ranking.of(census_of(forest), square_plot(0, 100_000))
+  expect ranking.standings[0] == Standing {
+    index: 0,
+    neighbor_count: 1,
+    scores: Scores { before: 0.25, share: 0.5, after: 0.5 },
+  }
+
+  expect ranking.old_ranks == [3, 3, 1, 1]
+  expect ranking.new_ranks == [1, 4, 2, 2]
+}
+
+test "only a living tree has to be on the map, and only if the correction is on" {
+  census = census_of([dead(-5, 0), living(-1, 0)])
+  expect Ranking.of(census, square_plot(0, 100)) fails Unscorable { line: 3, reason: :off_the_map }
+  expect Ranking.of(census, Method { radius: 6000, ground: none }).old_ranks == [1]
+}
+
+test "a score that can't be corrected is refused" {
+  census = census_of([living(0, 0, 0.001), living(0, 0, 10_000)])
+  expect Ranking.of(census, Method {
+    ..square_plot(0, 1),
+    radius: 1_000_000_000,
+  }) fails Unscorable { line: 2, reason: :barely_mapped }
+
+  expect Ranking.of(census, Method { ..square_plot(0, 1), radius: 100_000 }) fails Unscorable {
+    line: 2,
+    reason: :too_large,
+  }
+}
+
+test "trees that are placed alike in a plantation tie" {
+  forest = List.filled_by(121, at => living(at % 11 * 1700, at / 11 * 1700))
+  ranking = Ranking.of(census_of(forest), square_plot(0, 17_000))
+  for at in 0..121 {
+    (mirrored, turned) = (120 - at, at % 11 * 11 + at / 11)
+    for ranks in [ranking.old_ranks, ranking.new_ranks] {
+      expect ranks[at] == ranks[mirrored] and ranks[at] == ranks[turned]
+    }
+  }
+}
+
+// A plot is cut from a larger forest, whose map shows how crowded the plot's edge trees really are.
+test "on average, the correction gives edge trees the scores that a larger map would" {
+  var truth = 0.0, before = 0.0, after = 0.0
+  for seed in 0..20 {
+    forest = scattered(1000, 52_000, u64(seed))
+    inside =
+      forest.filter(tree => 6000 <= tree.position.x <= 46_000 and 6000 <= tree.position.y <= 46_000)
+    true_scores = OldModule.score_all(forest, 6000)
+    for standing in Ranking.of(census_of(inside), square_plot(6000, 46_000)).standings {
+      if standing.scores.share == 1 { continue }
+      place = forest.find(inside[standing.index]) else panic("the plot is part of the forest")
+      truth += true_scores[place].score
+      before += F64(standing.scores.before)
+      after += F64(standing.scores.after)
+    }
+  }
+
+  expect before / truth < 0.85
+  expect 0.99 < after / truth < 1.01
+}
