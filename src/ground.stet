@@ -1,14 +1,32 @@
 // The ground that was mapped: a rectangular plot, less any gaps that the crew didn't survey.
 part proofs/ground
 
-import ./trees { Coordinate, Point, Radius }
+import ./trees { Coordinate, Meters, Point, Radius, parse_coordinate }
 
 pub data Rectangle { west: Coordinate, south: Coordinate, east: Coordinate, north: Coordinate }
   where west < east and south < north
 
+pub Rectangle is Shown {
+  fn text(self) -> Text {
+    [@west, @south, @east, @north].map(side => "{Meters.units(side)}").join(",")
+  }
+}
+
+pub Rectangle is FromText {
+  misfit = "must be west,south,east,north in meters, with west < east and south < north"
+
+  fn read(text: Str) -> Rectangle? {
+    var sides = List<Coordinate>()
+    for side in text.split(',') { sides.push(try parse_coordinate(side.trim())) }
+
+    [west, south, east, north] = sides else return none
+    if west < east and south < north { Rectangle { west, south, east, north } } else { none }
+  }
+}
+
 pub type GapError = outside_plot | overlapping
 
-GapError is Shown {
+pub GapError is Shown {
   fn text(self) -> LogLine {
     match self {
       :outside_plot => "a gap reaches outside the plot"

@@ -34,3 +34,15 @@ test "a neighborhood that only touches unmapped ground is whole" {
     expect not ground.surrounds(Point { x, y }, 6)
   }
 }
+
+test "a rectangle reads back from its text" (area: Rectangle) {
+  expect Rectangle.read("{area}") == area
+}
+
+test "a rectangle has four sides, in order and in range" {
+  expect Rectangle.read("-1, 0,0.1,2")
+    == Rectangle { west: -1000, south: 0, east: 100, north: 2000 }
+  expect Rectangle.read(
+    each("", "0,0,1", "0,0,1,1,1", "1,0,1,1", "0,2,1,1", "0,0,1,x", "0,0,1,1e9")
+  ) is none
+}

@@ -1,6 +1,6 @@
 // Reads a forest's inventory: a CSV file with one row for each tree in each census.
 import csv
-import ./trees { Centimeters, Diameter, Meters, Point, Status, Tree }
+import ./trees { Centimeters, Diameter, Point, Status, Tree, parse_coordinate }
 
 pub data Record { line: Int, tag: Text, census: Int, tree: Tree }
 
@@ -12,6 +12,7 @@ pub data BadRecord { line: Int, problem: Problem }
 
 pub type Problem =
   | no_tag
+  | bad_position
   | bad_diameter
   | repeated_tag(earlier_line: Int)
   | already_dead(death_line: Int)
@@ -19,6 +20,7 @@ pub type Problem =
 pub fn BadRecord.message(self) -> Text {
   reason = match @problem {
     :no_tag => "the tag is empty"
+    :bad_position => "x and y must be within 100000000 of 0, with at most 3 decimals"
     :bad_diameter => "a living tree needs a dbh above 0 and up to 10000, with at most 3 decimals"
     :repeated_tag(line) => "this tag is already in this census, on line {line}"
     :already_dead(line) => "this tree is alive, but was dead in an earlier census, on line {line}"
@@ -29,8 +31,9 @@ pub fn BadRecord.message(self) -> Text {
 
 type StatusWord = alive | dead
 
-// The diameter stays text, because a dead tree's isn't read and is often blank, 0 or NA.
-data Row { tag: Text, census: Int, x: Meters, y: Meters, dbh: Text, status: StatusWord }
+// The measurements stay text. A dead tree's diameter is often blank, 0 or NA, and csv's own reading
+// of a Decimal would refuse 5e+05, which is how R writes 500000.
+data Row { tag: Text, census: Int, x: Text, y: Text, dbh: Text, status: StatusWord }
 
 Row is csv.Csv
 
@@ -43,8 +46,9 @@ fn Row.record(self, line: Int) -> Record {
     :dead => :dead
   }
 
-  position = Point { x: @x.units, y: @y.units }
-  Record { line, tag: @tag, census: @census, tree: Tree { position, status } }
+  x = parse_coordinate(@x) else fail BadRecord { line, problem: :bad_position }
+  y = parse_coordinate(@y) else fail BadRecord { line, problem: :bad_position }
+  Record { line, tag: @tag, census: @census, tree: Tree { position: Point { x, y }, status } }
 }
 
 fn read_records(text: Str) -> List<Record> {

@@ -39,14 +39,18 @@ test "a living tree needs a tag and a diameter" {
 }
 
 test "a cell that doesn't fit its column is refused" {
-  row = each(
-    "a,x,0,0,5,alive",
-    "a,1,,0,5,alive",
-    "a,1,0.0001,0,5,alive",
-    "a,1,0,1e9,5,alive",
-    "a,1,0,0,5,sick",
-  )
+  row = each("a,x,0,0,5,alive", "a,1,0,0,5,sick")
   expect read(header + row) fails csv.RecordError { line: 2, .. }
+}
+
+test "a position is whole millimeters, on the map" {
+  position = each(",0", "0.0001,0", "0,1e9")
+  expect read(header + "a,1,{position},5,alive") fails BadRecord { line: 2, problem: :bad_position }
+}
+
+test "numbers are read as R writes them" {
+  expect read(header + "a,1,5e+05,1e-03,1e+02,alive")[0].records[0].tree
+    == living(500_000_000, 1, 100)
 }
 
 test "a tag can't be in one census twice" {

@@ -123,3 +123,6 @@ pub fn Ranking.of(census: Census, method: Method) -> Ranking {
   new_ranks = rank(standings.map(standing => standing.scores.after))
   Ranking { standings, old_ranks, new_ranks }
 }
+
+// How many places the correction moves a standing toward rank 1.
+pub fn Ranking.rise(self, at: Int) -> Int { @old_ranks[at] - @new_ranks[at] }

@@ -7,8 +7,12 @@ pub type Coordinate = Int where -100_000_000_000 <= it <= 100_000_000_000
 // Up to 1,000 km, which keeps a squared distance inside 64 bits.
 pub type Radius = Int where 1 <= it <= 1_000_000_000
 
-// A coordinate as people write it. Its units are millimeters.
-pub type Meters = Decimal(3) where -100_000_000 <= it <= 100_000_000
+// A length as people write it. Its units are millimeters.
+pub type Meters = Decimal(3)
+
+pub fn parse_coordinate(meters: Str) -> Coordinate? {
+  Coordinate.of((try Meters.read(meters)).units)
+}
 
 pub type Centimeters = Decimal(3)
 
