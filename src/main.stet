@@ -14,7 +14,8 @@ import ./scoring { Method, Ranking }
 // Scores how crowded each tree is, with a correction for plot edges. FILE is a CSV file with the
 // columns tag, census, x, y, dbh and status.
 type Command =
-  | scores(file: cli.File, MethodOptions)  // list each tree's old and new score and rank
+  | scores(file: cli.File, MethodOptions)     // list each tree's old and new score and rank
+  | neighbors(file: cli.File, MethodOptions)  // list what each neighbor adds to each tree's scores
 
 Command is cli.Cli
 
@@ -56,6 +57,11 @@ fn run(command: Command) {
     :scores(file, options) => {
       results = score_file(file, method_of(options))
       io.with_stdout(add => reports.write_scores(results, add))
+    }
+    :neighbors(file, options) => {
+      method = method_of(options)
+      results = score_file(file, method)
+      io.with_stdout(add => reports.write_neighbors(results, method.radius, add))
     }
   }
 }

@@ -96,3 +96,24 @@ test "a reader that goes away ends the tool with 141" with scenarios {
     expect process.wait_for_exit(1m) == 141
   })
 }
+
+// B2 died between the censuses. A2's new contribution is 0.166667 / 0.936512.
+test "neighbors lists the largest contribution first, and leaves out the dead" with scenarios {
+  with_tool(() => {
+    expect run_command("neighbors plot.csv {method}") == prints("""
+      census,tag,neighbor,distance,old_contribution,new_contribution
+      2010,A1,A2,4.000,0.375000,0.750000
+      2010,A2,A1,4.000,0.166667,0.177966
+      2010,B1,B2,5.000,0.320000,0.320000
+      2010,B1,B3,3.000,0.266667,0.266667
+      2010,B2,B1,5.000,0.125000,0.125000
+      2010,B2,B3,4.000,0.125000,0.125000
+      2010,B3,B2,4.000,0.500000,0.500000
+      2010,B3,B1,3.000,0.416667,0.416667
+      2015,A1,A2,4.000,0.375000,0.750000
+      2015,A2,A1,4.000,0.166667,0.177966
+      2015,B1,B3,3.000,0.280000,0.280000
+      2015,B3,B1,3.000,0.396825,0.396825
+      """)
+  })
+}

@@ -2,7 +2,8 @@
 import csv
 import io
 import ./inventory { Census }
-import ./scoring { Ranking }
+import ./scoring { Ranking, contributions, grid_of }
+import ./trees { Radius }
 
 pub data Scored { census: Census, ranking: Ranking }
 
@@ -23,6 +24,32 @@ pub fn write_scores(results: [Scored], add: fn([u8]) fails io.Error) {
         "{ranking.new_ranks[at]}",
         "{ranking.rise(at)}",
       ])
+      add(out.take_text())
+    }
+  }
+}
+
+// Lists each tree's neighbors from the one that crowds it most to the one that crowds it least.
+pub fn write_neighbors(results: [Scored], radius: Radius, add: fn([u8]) fails io.Error) {
+  var out = csv.Writer.for_programs(',', line_ending: :lf)
+  add("census,tag,neighbor,distance,old_contribution,new_contribution\n")
+  for result in results {
+    Scored { census, ranking } = result
+    grid = grid_of(census, radius)
+    for standing in ranking.standings {
+      focal = census.records[standing.index]
+      for part in contributions(grid, standing) {
+        neighbor = census.records[part.neighbor]
+        out.write_row([
+          "{census.number}",
+          focal.tag,
+          neighbor.tag,
+          focal.tree.position.meters_to(neighbor.tree.position).to_fixed(3),
+          "{part.scores.before}",
+          "{part.scores.after}",
+        ])
+      }
+
       add(out.take_text())
     }
   }

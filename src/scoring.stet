@@ -126,3 +126,22 @@ pub fn Ranking.of(census: Census, method: Method) -> Ranking {
 
 // How many places the correction moves a standing toward rank 1.
 pub fn Ranking.rise(self, at: Int) -> Int { @old_ranks[at] - @new_ranks[at] }
+
+// What one neighbor adds to a tree's scores.
+pub data Contribution { neighbor: Int, scores: Scores }
+
+// Returns the largest first. These aren't kept in a Standing, since a large plot has many millions.
+pub fn contributions(grid: Grid, standing: Standing) -> List<Contribution> {
+  require 0 <= standing.index < grid.trees.size
+
+  competition = Competition.of(grid, standing.index)
+  var parts = List<Contribution>()
+  for at, neighbor in competition.neighbors {
+    scores = Scores.of(competition.pair_scores[at], standing.scores.share)
+      else panic("a part is no larger than the whole score, which fit")
+    parts.push(Contribution { neighbor, scores })
+  }
+
+  parts.sort_by(part => -part.scores.before.units)
+  parts
+}

@@ -91,3 +91,18 @@ test "on average, the correction gives edge trees the scores that a larger map w
   expect before / truth < 0.85
   expect 0.99 < after / truth < 1.01
 }
+
+test "the contributions add up to the scores, apart from rounding" (plantings: List<Planting>) {
+  census = census_of(plantings.map(planting => planting.tree(1000)))
+  grid = grid_of(census, 6000)
+  for standing in Ranking.of(census, square_plot(-6000, 6000)).standings {
+    parts = contributions(grid, standing)
+    expect parts.map(part => part.neighbor).sorted() == grid.neighbors(standing.index)
+
+    // Each figure is within half a millionth, which a corner's share of 1/4 makes 2, plus a half.
+    (before, after) =
+      (parts.sum(part => part.scores.before.units), parts.sum(part => part.scores.after.units))
+    expect 2 * (before - standing.scores.before.units).abs() <= parts.size + 1
+    expect 2 * (after - standing.scores.after.units).abs() <= 5 * (parts.size + 1)
+  }
+}

@@ -21,6 +21,10 @@ pub type Diameter = Centimeters where 0 < it <= 10_000
 
 pub data Point { x: Coordinate, y: Coordinate }
 
+pub fn Point.meters_to(self, other: Point) -> F64 {
+  F64(other.x - @x).hypot(F64(other.y - @y)) / 1000.0
+}
+
 pub type Status = alive(Diameter) | dead
 
 // A tree as one census found it.
