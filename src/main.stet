@@ -7,6 +7,7 @@ import csv
 import io
 import system
 import ./inventory { BadRecord, Census, MissingColumn }
+import ./moves
 import ./options { MethodOptions }
 import ./reports { Scored }
 import ./scoring { Method, Ranking }
@@ -14,10 +15,18 @@ import ./scoring { Method, Ranking }
 // Scores how crowded each tree is, with a correction for plot edges. FILE is a CSV file with the
 // columns tag, census, x, y, dbh and status.
 type Command =
-  | scores(file: cli.File, MethodOptions)     // list each tree's old and new score and rank
+  | scores(file: cli.File, MethodOptions)  // list each tree's old and new score and rank
   | neighbors(file: cli.File, MethodOptions)  // list what each neighbor adds to each tree's scores
+  | moves(file: cli.File, MethodOptions, MoveOptions)  // show which old ranks would move
+
+data MoveOptions {
+  top: Places?,  // only trees that are in the first N places, before or after
+}
+
+type Places = Int where it >= 1
 
 Command is cli.Cli
+MoveOptions is cli.Cli { top as "--top N" }
 
 type BadInput { message: Text }
 
@@ -62,6 +71,11 @@ fn run(command: Command) {
       method = method_of(options)
       results = score_file(file, method)
       io.with_stdout(add => reports.write_neighbors(results, method.radius, add))
+    }
+    :moves(file, options, shown) => {
+      results = score_file(file, method_of(options))
+      tables = results.map(result => moves.describe(result.census, result.ranking, shown.top))
+      io.with_stdout(add => add(tables.join("\n")))
     }
   }
 }

@@ -117,3 +117,27 @@ test "neighbors lists the largest contribution first, and leaves out the dead" w
       """)
   })
 }
+
+test "moves shows the ranks that change in each census" with scenarios {
+  with_tool(() => {
+    expect run_command("moves plot.csv {method}") == prints("""
+      Census 2010: 5 living trees, 2 near unmapped ground, 2 ranks move
+      tag  old rank  new rank  change  old score  new score
+      B1          2         3      -1   0.586667   0.586667
+      A1          3         2      +1   0.375000   0.750000
+
+      Census 2015: 4 living trees, 2 near unmapped ground, 2 ranks move
+      tag  old rank  new rank  change  old score  new score
+      B3          1         2      -1   0.396825   0.396825
+      A1          2         1      +1   0.375000   0.750000
+      """)
+    expect run_command("moves plot.csv {method} --top 1") == prints("""
+      Census 2010: 5 living trees, 2 near unmapped ground, 0 ranks move in the top 1
+
+      Census 2015: 4 living trees, 2 near unmapped ground, 2 ranks move in the top 1
+      tag  old rank  new rank  change  old score  new score
+      B3          1         2      -1   0.396825   0.396825
+      A1          2         1      +1   0.375000   0.750000
+      """)
+  })
+}
