@@ -1,16 +1,18 @@
 // crowding COMMAND FILE --radius METERS --plot W,S,E,N
 //
-// Reads a forest's inventory, and reports how crowded each tree is. Every census is checked and
-// scored before anything is printed, so a mistake in the file never leaves half a report.
+// Reads a forest's inventory, and reports how crowded each tree is. Every census is checked
+// before anything is printed, so a mistake in the file never leaves half a report.
 import cli
 import csv
 import io
 import system
 import ./inventory { BadRecord, Census, MissingColumn }
 import ./moves
-import ./options { MethodOptions }
+import ./options { MethodOptions, RadiusInMeters }
 import ./reports { Scored }
-import ./scoring { Method, Ranking }
+import ./scoring { Method, Ranking, grid_of }
+import ./trees { Radius }
+import ./verify
 
 // Scores how crowded each tree is, with a correction for plot edges. FILE is a CSV file with the
 // columns tag, census, x, y, dbh and status.
@@ -18,6 +20,7 @@ type Command =
   | scores(file: cli.File, MethodOptions)  // list each tree's old and new score and rank
   | neighbors(file: cli.File, MethodOptions)  // list what each neighbor adds to each tree's scores
   | moves(file: cli.File, MethodOptions, MoveOptions)  // show which old ranks would move
+  | verify(file: cli.File, VerifyOptions)  // check the grid against the old module's slow loop
 
 data MoveOptions {
   top: Places?,  // only trees that are in the first N places, before or after
@@ -25,10 +28,16 @@ data MoveOptions {
 
 type Places = Int where it >= 1
 
+data VerifyOptions {
+  radius: RadiusInMeters,  // how far a tree's neighborhood reaches
+}
+
 Command is cli.Cli
+VerifyOptions is cli.Cli { radius as "--radius METERS" }
 MoveOptions is cli.Cli { top as "--top N" }
 
 type BadInput { message: Text }
+type Disagreement {}
 
 fn read_censuses(file: cli.File) -> List<Census> {
   text = io.read_text(file.path()) catch e { fail BadInput { message: "{e}" } }
@@ -61,6 +70,18 @@ fn score_file(file: cli.File, method: Method) -> List<Scored> {
   results
 }
 
+// Prints each census's verdict as soon as it's known, since the old loop can take minutes.
+fn verify_file(file: cli.File, radius: Radius) {
+  var agrees = true
+  for census in read_censuses(file) {
+    differing = verify.find_differences(grid_of(census, radius))
+    if not differing.is_empty() { agrees = false }
+    io.write_stdout(verify.describe(census, differing))
+  }
+
+  if not agrees { fail Disagreement {} }
+}
+
 fn run(command: Command) {
   match command {
     :scores(file, options) => {
@@ -77,6 +98,7 @@ fn run(command: Command) {
       tables = results.map(result => moves.describe(result.census, result.ranking, shown.top))
       io.with_stdout(add => add(tables.join("\n")))
     }
+    :verify(file, options) => verify_file(file, options.radius.units)
   }
 }
 
@@ -89,6 +111,7 @@ fn main() -> u8 {
   command = cli.read<Command>("crowding") catch e { return cli.report(e) }
   run(command) catch e {
     return match e {
+      Disagreement(_) => report_error(1, "the grid and the old module disagree")
       BadInput(problem) => report_error(2, problem.message)
       io.Error(problem) => report_error(3, "the output is incomplete: {problem}")
     }

@@ -1,5 +1,6 @@
 // These tests run the real main, and the real C code, on a simulated machine.
 import server/scenarios { CommandResult, run_command, start_command, write_file }
+import ./old_module { OldModule, OldResult }
 
 const plot: [u8] = embed "../examples/plot.csv"
 const header = "tag,census,x,y,dbh,status\n"
@@ -139,5 +140,29 @@ test "moves shows the ranks that change in each census" with scenarios {
       B3          1         2      -1   0.396825   0.396825
       A1          2         1      +1   0.375000   0.750000
       """)
+  })
+}
+
+test "verify runs the old loop on each census" with scenarios {
+  with_tool(() => {
+    expect run_command("verify plot.csv --radius 5") == prints("""
+      Census 2010: the same neighbors and scores for 5 trees
+      Census 2015: the same neighbors and scores for 5 trees
+      """)
+  })
+}
+
+test "verify names the lines that differ, and exits with 1" with scenarios {
+  with_tool(() => {
+    write_file("in", header + "a,1,0,0,5,alive\nb,1,9,9,5,alive\na,2,0,0,5,alive\n")
+    OldModule.score_all.answer_next([
+      OldResult { score: 0.0, neighbors: [] },
+      OldResult { score: 1.0, neighbors: [0] },
+    ])
+    expect run_command("verify in --radius 5") == CommandResult {
+      exit_code: 1,
+      stdout: "Census 1: 1 of 2 trees differ, on lines 3\nCensus 2: the same neighbors and scores for 1 tree\n",
+      stderr: "crowding: the grid and the old module disagree\n",
+    }
   })
 }
