@@ -26,6 +26,14 @@ pub fn Competition.of(grid: Grid, focal: Int) -> Competition {
   require 0 <= focal < grid.trees.size
   claim result.neighbors == grid.neighbors(focal)
 
+  // The old module is asked about this tree and just those neighbors, and never about a dead tree.
+  claim before OldModule.pair_scores(tree, others) {
+    tree == grid.trees[focal]
+      and others == grid.neighbors(focal).map(other => grid.trees[other])
+      and tree.status != :dead
+      and every other in others { other.status != :dead }
+  }
+
   neighbors = grid.neighbors(focal)
   if neighbors.is_empty() { return Competition { neighbors, pair_scores: [] } }
 
