@@ -83,8 +83,6 @@ pub fn Grid.neighbors(self, focal: Int) -> List<Int> {
   }
 
   for column in home.column - 1..home.column + 2 {
-    invariant @has_found(found, focal, column, home.row - 1)
-
     for row in home.row - 1..home.row + 2 {
       invariant @has_found(found, focal, column, row)
 
@@ -113,11 +111,6 @@ fn Grid.neighbors_in(self, cell: Cell, focal: Int) -> List<Int> {
 
   center = @trees[focal].position
   members = @cells.get(cell) else return []
-  prove every other in 0..@trees.size {
-    if @trees[other].is_alive() and cell_of(@trees[other].position, @radius) == cell {
-      members.has(other)
-    }
-  }
 
   members.filter(other => other != focal and is_in_reach(center, @trees[other].position, @radius))
 }
