@@ -13,3 +13,18 @@
 4. A tree whose whole neighborhood is mapped gets no correction.
 5. The correction never makes a tree look less crowded, and on average it gives edge trees the score that a larger map would.
 6. A more crowded tree always ranks ahead of a less crowded one, and equal scores share a rank.
+
+## Other rules
+- A tree at exactly the radius is a neighbor. A neighborhood that only touches unmapped ground is whole.
+- Stems closer than 0.1 m count as 0.1 m apart in the pair score, but `neighbors` prints their real distance. The mapped share ignores that floor.
+- Scores and shares are rounded to 6 decimals. The new score and both ranks come from those printed figures, and ties rank as 1, 2, 2, 4. Contributions are rounded one by one, so their sum can differ from the score in the last digits.
+- A tree that gets no correction can still change rank, when edge trees pass it.
+- Lengths have at most 3 decimals, and finer ones are refused, not rounded. Coordinates are within 100,000 km of 0, the radius is at most 1,000 km, and a diameter is above 0 and at most 10,000 cm.
+- Columns may be in any order and any case, other columns are ignored, and spaces around a cell are dropped. Tags are compared exactly, so 7 and 007 are two trees.
+- A dead tree needs a position, but its dbh isn't read. It has no score, no rank and no row in the reports.
+- A tree with no row in a census takes no part in it. A tree's position may differ between censuses.
+- With the correction on, a living tree has to be on mapped ground or its border. Gaps have to be inside the plot, and may touch but not overlap. With it off, the plot and the gaps aren't used.
+- A tree whose mapped share rounds to 0, or whose score is above about 9 million million, is refused.
+- Any refusal stops the whole run before anything is printed.
+- Censuses are listed from earliest to latest, and trees in the order of the file, except that `moves` goes by old rank. A tree's neighbors are listed from the largest contribution down.
+- Tags are written to the CSV reports just as they were read, with no protection against a spreadsheet's formulas.

@@ -1,17 +1,17 @@
 const plot = Rectangle { west: 0, south: 0, east: 100, north: 60 }
-const pond = Rectangle { west: 40, south: 20, east: 50, north: 30 }
+const thicket = Rectangle { west: 40, south: 20, east: 50, north: 30 }
 
 test "gaps may touch each other and the edge, but not overlap or stick out" {
   beside = Rectangle { west: 50, south: 0, east: 100, north: 30 }
-  expect Ground(plot, [pond, beside]).gaps.size == 2
-  expect Ground(plot, [pond, Rectangle { ..beside, west: 49 }]) fails :overlapping
-  expect Ground(plot, [pond, pond]) fails :overlapping
+  expect Ground(plot, [thicket, beside]).gaps.size == 2
+  expect Ground(plot, [thicket, Rectangle { ..beside, west: 49 }]) fails :overlapping
+  expect Ground(plot, [thicket, thicket]) fails :overlapping
   expect Ground(plot, [Rectangle { ..beside, east: 101 }]) fails :outside_plot
   expect Ground(plot, [Rectangle { ..beside, south: -1 }]) fails :outside_plot
 }
 
 test "a tree may stand on the border of mapped ground" {
-  ground = Ground(plot, [pond])
+  ground = Ground(plot, [thicket])
   for (x, y) in [(0, 0), (100, 0), (0, 60), (100, 60), (40, 25), (50, 30)] {
     expect ground.holds(Point { x, y })
   }
@@ -22,13 +22,13 @@ test "a tree may stand on the border of mapped ground" {
 }
 
 test "the line between two gaps, or between a gap and the outside, isn't mapped" {
-  ground = Ground(plot, [pond, Rectangle { west: 50, south: 0, east: 60, north: 30 }])
+  ground = Ground(plot, [thicket, Rectangle { west: 50, south: 0, east: 60, north: 30 }])
   expect not ground.holds(Point { x: 50, y: 25 })
   expect not ground.holds(Point { x: 55, y: 0 })
 }
 
 test "a neighborhood that only touches unmapped ground is whole" {
-  ground = Ground(plot, [pond])
+  ground = Ground(plot, [thicket])
   for (x, y) in [(5, 5), (95, 55), (35, 25), (53, 34)] {
     expect ground.surrounds(Point { x, y }, 5)
     expect not ground.surrounds(Point { x, y }, 6)
