@@ -48,4 +48,5 @@ Four censuses of 250,000 trees on 50 hectares, at a radius of 6 m, take about 15
 ## What's only tested
 - Nothing is proved about the C code. That its loop has the same neighbors as the grid, and the same scores to the last bit, is tested on generated forests, and `verify` checks it on yours. Each pair score that it returns is checked at run time to be positive and finite.
 - The size of the correction. Shares are compared with sampling the ground. On plots cut from larger random forests, edge trees' old scores average over 15% too low, and their new scores are within 1% on average. A single tree's new score is still an estimate.
+- The two definitions that the proofs rest on: that mapped ground is the plot less its gaps, and that a tree is living unless its row says dead.
 - Reading the file and the options, and printing the reports.
