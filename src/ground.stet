@@ -56,10 +56,25 @@ fn Rectangle.has_square(self, x: Int, y: Int) -> Bool {
   @west <= x < @east and @south <= y < @north
 }
 
-// The gaps are inside the plot and don't overlap, so each can be subtracted from it separately.
+spec fn are_apart(a: Rectangle, b: Rectangle) -> Bool {
+  a.east <= b.west or b.east <= a.west or a.north <= b.south or b.north <= a.south
+}
+
+// Whether the gaps are inside the plot and don't overlap.
+pub spec fn gaps_fit(plot: Rectangle, gaps: [Rectangle]) -> Bool {
+  (every gap in gaps {
+    plot.has_square(gap.west, gap.south) and plot.has_square(gap.east - 1, gap.north - 1)
+  })
+    and (every a in 0..gaps.size {
+      every b in 0..a { are_apart(gaps[b], gaps[a]) }
+    })
+}
+
 pub type Ground { pub readonly plot: Rectangle, pub readonly gaps: List<Rectangle> }
+  claim gaps_fit(@plot, @gaps)
 
 pub fn Ground.new(plot: Rectangle, take gaps: List<Rectangle>) -> Ground {
+  claim succeeds == gaps_fit(plot, old gaps)
   claim if succeeds { result.plot == plot and result.gaps == old gaps }
 
   for index, gap in gaps {
@@ -74,8 +89,24 @@ fn Ground.is_mapped(self, x: Int, y: Int) -> Bool {
   @plot.has_square(x, y) and not @gaps.any(gap => gap.has_square(x, y))
 }
 
+// What `mapped_share` relies on: taking each gap from the plot separately counts a mapped square
+// once, and any other square not at all.
+pub proof fn gaps_can_be_subtracted(ground: Ground, x: Int, y: Int) {
+  require -(1 << 62) <= x <= 1 << 62, -(1 << 62) <= y <= 1 << 62
+  claim Int(ground.plot.has_square(x, y)) - ground.gaps.count(gap => gap.has_square(x, y))
+    == Int(ground.is_mapped(x, y))
+
+  square_is_in_one_gap(ground.plot, ground.gaps, x, y)
+}
+
 // Whether a tree here stands on mapped ground, which includes its border.
 pub fn Ground.holds(self, point: Point) -> Bool {
+  claim result == any x: Int {
+    any y: Int {
+      x <= point.x <= x + 1 and y <= point.y <= y + 1 and @is_mapped(x, y)
+    }
+  }
+
   Point { x, y } = point
   @is_mapped(x, y) or @is_mapped(x - 1, y) or @is_mapped(x, y - 1) or @is_mapped(x - 1, y - 1)
 }
