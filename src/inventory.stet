@@ -138,13 +138,23 @@ spec fn has_no_revivals(records: [Record]) -> Bool {
   }
 }
 
+// Each census that has a row is listed once, earliest first, with just its own rows.
+spec fn are_censuses_of(censuses: [Census], records: [Record]) -> Bool {
+  (every census in censuses {
+    census.records == records.filter(record => record.census == census.number)
+      and census.records.size > 0
+  })
+    and (every record in records {
+      any census in censuses { census.number == record.census }
+    })
+    and (every a in 0..censuses.size {
+      every b in 0..a { censuses[b].number < censuses[a].number }
+    })
+}
+
 fn into_censuses(records: [Record]) -> List<Census> {
   claim succeeds == (has_no_repeats(records) and has_no_revivals(records))
-  claim if succeeds {
-    every census in result {
-      census.records == records.filter(record => record.census == census.number)
-    }
-  }
+  claim if succeeds { are_censuses_of(result, records) }
 
   refuse_repeats(records)
   refuse_revivals(records)
@@ -159,4 +169,26 @@ fn into_censuses(records: [Record]) -> List<Census> {
 }
 
 // Returns the censuses from earliest to latest.
-pub fn read(text: Str) -> List<Census> { into_censuses(read_records(text)) }
+pub fn read(text: Str) -> List<Census> {
+  claim if read_records(text) returns records {
+    succeeds == (has_no_repeats(records) and has_no_revivals(records))
+      and if succeeds { are_censuses_of(result, records) } else { true }
+  }
+
+  // A tree that one census found dead is never alive in a later one, where it would compete.
+  claim if succeeds {
+    every later in 0..result.size {
+      every earlier in 0..later { stay_dead(result[earlier], result[later]) }
+    }
+  }
+
+  into_censuses(read_records(text))
+}
+
+spec fn stay_dead(earlier: Census, later: Census) -> Bool {
+  every was in earlier.records {
+    every now in later.records {
+      if was.tag == now.tag and was.tree.status == :dead { now.tree.status == :dead }
+    }
+  }
+}

@@ -66,3 +66,42 @@ test "a dead tree can't come back, whatever the order of the rows" {
     problem: :already_dead(4),
   }
 }
+
+// With so few tags and censuses, generated rows often repeat a tree or bring one back to life.
+data Sighting { tag: Tag, census: Year, status: StatusWord }
+type Tag = ash | beech | cedar | elm
+type Year = Int where -1 <= it <= 2
+
+test "every row is read into its census, unless two rows contradict each other" (
+  sightings: List<Sighting>,
+) {
+  var text: Text = header, accepted = List<Sighting>(), records = List<Record>()
+  for next in sightings {
+    line = accepted.size + 2
+    row = "{next.tag.name},{next.census},{line},-0.5,7,{next.status.name}\n"
+    if accepted.any(other => contradicts(next, other) or contradicts(other, next)) {
+      expect read(text + row) fails BadRecord { .. }
+      continue
+    }
+
+    text.add(row)
+    accepted.push(next)
+    tree = if next.status is :alive {
+      living(line * 1000, -500, 7)
+    } else {
+      dead(line * 1000, -500)
+    }
+
+    records.push(Record { line, tag: next.tag.name, census: next.census, tree })
+  }
+
+  expected = [-1, 0, 1, 2]
+    .map(number => Census { number, records: records.filter(record => record.census == number) })
+    .filter(census => not census.records.is_empty())
+  expect read(text) == expected
+}
+
+fn contradicts(first: Sighting, second: Sighting) -> Bool {
+  is_revival = first.census < second.census and first.status is :dead and second.status is :alive
+  first.tag == second.tag and (first.census == second.census or is_revival)
+}
