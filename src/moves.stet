@@ -15,8 +15,20 @@ fn find_moves(ranking: Ranking, top: Int?) -> List<Int> {
     if is_listed(ranking, top, at) { result.has(at) }
   }
 
+  // No tree is listed twice, and they're in the order of their old ranks.
+  claim every a in 0..result.size {
+    every b in 0..a {
+      result[b] != result[a] and ranking.old_ranks[result[b]] <= ranking.old_ranks[result[a]]
+    }
+  }
+
   var moves = List<Int>()
   for at, old_rank in ranking.old_ranks {
+    invariant every found in moves { found < at }
+    invariant every a in 0..moves.size {
+      every b in 0..a { moves[b] != moves[a] }
+    }
+
     new_rank = ranking.new_ranks[at]
     if top is some(limit) and min(old_rank, new_rank) > limit { continue }
     if old_rank != new_rank { moves.push(at) }
