@@ -14,6 +14,20 @@ pub spec fn competes(trees: [Tree], radius: Int, focal: Int, other: Int) -> Bool
     and dx * dx + dy * dy <= radius * radius
 }
 
+// The old module's loop over all pairs: the neighbors of `focal`, in the order that it adds them.
+pub spec fn old_neighbors(trees: [Tree], radius: Int, focal: Int) -> [Int] {
+  claim every other in result { competes(trees, radius, focal, other) }
+  claim every other in 0..trees.size {
+    if competes(trees, radius, focal, other) { result.has(other) }
+  }
+
+  claim every a in 0..result.size {
+    every b in 0..a { result[b] < result[a] }
+  }
+
+  range_list(0, trees.size).filter(other => competes(trees, radius, focal, other))
+}
+
 data Cell { column: Int, row: Int }
 
 // A cell is as wide as the radius, so a tree's neighbors are in its own cell or the eight around
@@ -58,6 +72,7 @@ fn is_in_reach(from: Point, to: Point, radius: Radius) -> Bool {
 // order, and a sum of floats in any other could differ in its last digit.
 pub fn Grid.neighbors(self, focal: Int) -> List<Int> {
   require 0 <= focal < @trees.size
+  claim result == old_neighbors(@trees, @radius, focal)
   claim every other in result { competes(@trees, @radius, focal, other) }
   claim every other in 0..@trees.size {
     if competes(@trees, @radius, focal, other) { result.has(other) }
@@ -91,6 +106,7 @@ pub fn Grid.neighbors(self, focal: Int) -> List<Int> {
   }
 
   found.sort()
+  proof same_as_old_loop(found, @trees, @radius, focal)
   found
 }
 

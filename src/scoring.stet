@@ -1,12 +1,12 @@
 // Scores and ranks one census: the grid finds the neighbors, the old module scores each pair, and
 // the correction makes up for unmapped ground.
 import ./correction { Millionths, Score, Share, corrected, mapped_share }
-import ./grid { Grid }
+import ./grid { Grid, old_neighbors }
 import ./ground { Ground }
 import ./inventory { Census, Record }
 import ./old_module { OldModule, PairScore }
 import ./ranks { rank }
-import ./trees { Point, Radius }
+import ./trees { Point, Radius, Tree }
 
 // With no ground, the edge correction is off.
 pub data Method { radius: Radius, ground: Ground? }
@@ -22,9 +22,23 @@ pub table Reason | message: Str {
 // A tree's neighbors, as indexes into its census, and how much each one crowds it.
 pub data Competition { neighbors: List<Int>, pair_scores: List<PairScore> }
 
+// Whether `tree` and `others` are the tree at `focal` and just its neighbors, in order.
+spec fn is_about(tree: Tree, others: [Tree], trees: [Tree], radius: Int, focal: Int) -> Bool {
+  neighbors = old_neighbors(trees, radius, focal)
+  trees.get(focal) == tree
+    and others.size == neighbors.size
+    and every at, other in neighbors { trees.get(other) == others[at] }
+}
+
 pub fn Competition.of(grid: Grid, focal: Int) -> Competition {
   require 0 <= focal < grid.trees.size
   claim result.neighbors == grid.neighbors(focal)
+  claim result.pair_scores.size == result.neighbors.size
+  claim result.neighbors.size == 0
+    or any OldModule.pair_scores(tree, others) returned answer {
+      is_about(tree, others, grid.trees, grid.radius, focal)
+        and identical(answer, result.pair_scores)
+    }
 
   // The old module is asked about this tree and just those neighbors, and never about a dead tree.
   claim before OldModule.pair_scores(tree, others) {
@@ -41,10 +55,22 @@ pub fn Competition.of(grid: Grid, focal: Int) -> Competition {
   Competition { neighbors, pair_scores: OldModule.pair_scores(grid.trees[focal], rivals) }
 }
 
+spec fn sum_in_order(scores: [PairScore]) -> F64 {
+  last = scores.last() else return 0.0
+  sum_in_order(scores[..scores.size - 1]) + last
+}
+
 // Adds from first to last, as the old loop does.
 pub fn Competition.total(self) -> F64 {
+  claim identical(result, sum_in_order(@pair_scores))
+
   var total = 0.0
-  for pair_score in @pair_scores { total += pair_score }
+  for at, pair_score in @pair_scores {
+    invariant identical(total, sum_in_order(@pair_scores[..at]))
+
+    total += pair_score
+  }
+
   total
 }
 
@@ -73,6 +99,8 @@ pub fn Method.share_for(self, record: Record) -> Share {
 
 // Returns none if either score is too large.
 pub fn Scores.of(crowding: F64, share: Share) -> Scores? {
+  claim if result is some(scores) { rounded(crowding) == scores.before }
+
   before = Score(try Millionths.from_float(crowding, :half_even))
   Scores { before, share, after: try corrected(before, share) }
 }
@@ -83,13 +111,38 @@ pub data Standing { index: Int, neighbor_count: Int, scores: Scores }
 fn standing_of(census: Census, grid: Grid, method: Method, index: Int) -> Standing {
   require 0 <= index < census.records.size and index < grid.trees.size
   claim if succeeds { result.index == index and result.is_fair(census, method) }
+  claim if succeeds { result.has_old_score(grid.trees, grid.radius) }
 
   record = census.records[index]
   share = method.share_for(record)
   competition = Competition.of(grid, index)
   scores = Scores.of(competition.total(), share)
     else fail Unscorable { line: record.line, reason: :too_large }
+  prove competition.neighbors == old_neighbors(grid.trees, grid.radius, index)
+  prove competition.neighbors.size == 0
+    or any OldModule.pair_scores(tree, others) returned answer {
+      is_about(tree, others, grid.trees, grid.radius, index)
+        and identical(answer, competition.pair_scores)
+    }
+
+  prove rounded(sum_in_order(competition.pair_scores)) == scores.before
+  prove if competition.neighbors.size == 0 { rounded(0.0) == scores.before }
   Standing { index, neighbor_count: competition.neighbors.size, scores }
+}
+
+spec fn rounded(crowding: F64) -> Millionths? { Millionths.from_float(crowding, :half_even) }
+
+// The old score is the sum of what the old module gave for this tree and just its neighbors.
+spec fn Standing.has_old_score(self, trees: [Tree], radius: Int) -> Bool {
+  @neighbor_count == old_neighbors(trees, radius, @index).size
+    and if @neighbor_count == 0 {
+      rounded(0.0) == @scores.before
+    } else {
+      any OldModule.pair_scores(tree, others) returned answer {
+        is_about(tree, others, trees, radius, @index)
+          and rounded(sum_in_order(answer)) == @scores.before
+      }
+    }
 }
 
 // The correction never lowers a score, and leaves it alone where there's nothing to correct.
@@ -107,6 +160,12 @@ spec fn Standing.is_fair(self, census: Census, method: Method) -> Bool {
 pub data Ranking { standings: List<Standing>, old_ranks: List<Int>, new_ranks: List<Int> }
 
 pub fn Ranking.of(census: Census, method: Method) -> Ranking {
+  claim if succeeds {
+    every standing in result.standings {
+      standing.has_old_score(census.records.map(record => record.tree), method.radius)
+    }
+  }
+
   claim if succeeds {
     every standing in result.standings { standing.is_fair(census, method) }
   }

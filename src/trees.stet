@@ -30,4 +30,8 @@ pub type Status = alive(Diameter) | dead
 // A tree as one census found it.
 pub data Tree { position: Point, status: Status }
 
-pub fn Tree.is_alive(self) -> Bool { @status is :alive(_) }
+pub fn Tree.is_alive(self) -> Bool {
+  claim result == (@status != :dead)
+
+  @status is :alive(_)
+}

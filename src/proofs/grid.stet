@@ -68,3 +68,21 @@ spec fn Grid.has_found(self, found: [Int], focal: Int, column: Int, row: Int) ->
     })
     and has_no_repeats(found)
 }
+
+proof fn same_as_old_loop(found: [Int], trees: [Tree], radius: Int, focal: Int) {
+  require every other in found { competes(trees, radius, focal, other) }
+  require every other in 0..trees.size {
+    if competes(trees, radius, focal, other) { found.has(other) }
+  }
+
+  require every a in 0..found.size {
+    every b in 0..a { found[b] < found[a] }
+  }
+
+  claim found == old_neighbors(trees, radius, focal)
+
+  prove every other in found { old_neighbors(trees, radius, focal).has(other) }
+  prove every other in old_neighbors(trees, radius, focal) { found.has(other) }
+
+  same_members_sorted(found, old_neighbors(trees, radius, focal), (a, b) => a < b)
+}
