@@ -56,15 +56,17 @@ pub fn mapped_share(ground: Ground, center: Point, radius: Radius) -> Share? {
   if rounded == 0 { none } else { Share(rounded) }
 }
 
+// Whether `raised` is score / share, to the nearest millionth.
+pub spec fn is_quotient(raised: Score, score: Score, share: Share) -> Bool {
+  -share.units <= 2 * (raised.units * share.units - score.units * 1_000_000) <= share.units
+}
+
 // Returns none if the answer is too large for a Score.
 pub fn corrected(score: Score, share: Share) -> Score? {
   claim if share == 1 { result == score }
   claim if result is some(raised) { raised >= score }
-
-  // The answer is score / share, to the nearest millionth.
-  claim if result is some(raised) {
-    -share.units <= 2 * (raised.units * share.units - score.units * 1_000_000) <= share.units
-  }
+  claim if result is some(raised) { is_quotient(raised, score, share) }
+  claim if score.units <= 9_000_000_000_000 * share.units { result is not none }
 
   try score.mul_div(1_000_000, share.units, :half_even)
 }

@@ -1,6 +1,6 @@
 // Scores and ranks one census: the grid finds the neighbors, the old module scores each pair, and
 // the correction makes up for unmapped ground.
-import ./correction { Millionths, Score, Share, corrected, mapped_share }
+import ./correction { Millionths, Score, Share, corrected, is_quotient, mapped_share }
 import ./grid { Grid, old_neighbors }
 import ./ground { Ground }
 import ./inventory { Census, Record }
@@ -83,11 +83,24 @@ pub fn grid_of(census: Census, radius: Radius) -> Grid {
 // A part of a score or all of it, before and after the correction.
 pub data Scores { before: Score, share: Share, after: Score }
 
+spec fn Scores.is_divided_by(self, share: Share?) -> Bool {
+  share == @share and is_quotient(@after, @before, @share)
+}
+
 spec fn Method.needs_no_correction(self, position: Point) -> Bool {
   if @ground is some(ground) { ground.is_all_mapped(position, @radius) } else { true }
 }
 
+// Returns none for a tree that can't be corrected.
+spec fn Method.share_at(self, position: Point) -> Share? {
+  ground = @ground else return Share(1)
+  if ground.holds(position) { mapped_share(ground, position, @radius) } else { none }
+}
+
 pub fn Method.share_for(self, record: Record) -> Share {
+  claim succeeds == (@share_at(record.tree.position) is not none)
+  claim if succeeds { @share_at(record.tree.position) == result }
+
   ground = @ground else return 1
   if not ground.holds(record.tree.position) {
     fail Unscorable { line: record.line, reason: :off_the_map }
@@ -99,7 +112,9 @@ pub fn Method.share_for(self, record: Record) -> Share {
 
 // Returns none if either score is too large.
 pub fn Scores.of(crowding: F64, share: Share) -> Scores? {
-  claim if result is some(scores) { rounded(crowding) == scores.before }
+  claim if result is some(scores) {
+    rounded(crowding) == scores.before and scores.is_divided_by(share)
+  }
 
   before = Score(try Millionths.from_float(crowding, :half_even))
   Scores { before, share, after: try corrected(before, share) }
@@ -112,6 +127,7 @@ fn standing_of(census: Census, grid: Grid, method: Method, index: Int) -> Standi
   require 0 <= index < census.records.size and index < grid.trees.size
   claim if succeeds { result.index == index and result.is_fair(census, method) }
   claim if succeeds { result.has_old_score(grid.trees, grid.radius) }
+  claim if succeeds { result.has_new_score(census, method) }
 
   record = census.records[index]
   share = method.share_for(record)
@@ -145,6 +161,12 @@ spec fn Standing.has_old_score(self, trees: [Tree], radius: Int) -> Bool {
     }
 }
 
+// The new score is the old one over the mapped share at this tree's own position.
+spec fn Standing.has_new_score(self, census: Census, method: Method) -> Bool {
+  census.records.get(@index) is some(record)
+    and @scores.is_divided_by(method.share_at(record.tree.position))
+}
+
 // The correction never lowers a score, and leaves it alone where there's nothing to correct.
 spec fn Standing.is_fair(self, census: Census, method: Method) -> Bool {
   0 <= @index < census.records.size
@@ -164,6 +186,10 @@ pub fn Ranking.of(census: Census, method: Method) -> Ranking {
     every standing in result.standings {
       standing.has_old_score(census.records.map(record => record.tree), method.radius)
     }
+  }
+
+  claim if succeeds {
+    every standing in result.standings { standing.has_new_score(census, method) }
   }
 
   claim if succeeds {
