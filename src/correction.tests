@@ -77,3 +77,75 @@ test "rounding never takes a share out of its range" (
   _ = mapped_share(ground, center, radius)
   _ = mapped_share(ground, Point { x: plot.west, y: plot.north }, radius)
 }
+
+// On a small lattice, a tree often stands on a border or a corner, and gaps often touch.
+type Step = Int where 0 <= it <= 7
+data Patch { column: Step, row: Step, columns: Step, rows: Step }
+type Patches = List<Patch> where it.size <= 6
+
+// The plot is 8 m by 7 m, and far from the origin, as a map projection would put it.
+const origin = Point { x: -500_000_000, y: 4_000_000_000 }
+
+fn Patch.area(self) -> Rectangle {
+  Rectangle {
+    west: origin.x + 1000 * @column,
+    south: origin.y + 1000 * @row,
+    east: origin.x + 1000 * min(@column + @columns + 1, 8),
+    north: origin.y + 1000 * (@row + @rows + 1),
+  }
+}
+
+// The distances along a ray between which one of its coordinates is from `low` to `high`.
+fn span_between(low: Int, high: Int, slope: F64) -> (F64, F64) {
+  (a, b) = (F64(low) / slope, F64(high) / slope)
+  (min(a, b), max(a, b))
+}
+
+// As sampled_share, but it measures each ray instead of stepping along it, and so is closer.
+fn measured_share(area: Rectangle, center: Point, radius: Int) -> F64 {
+  var length = 0.0
+  for ray in 0..2000 {
+    angle = tau * (F64(ray) + 0.5) / 2000.0
+    across = span_between(area.west - center.x, area.east - center.x, angle.cos())
+    along = span_between(area.south - center.y, area.north - center.y, angle.sin())
+    enters = max(max(across.0, along.0), 0.0)
+    leaves = min(min(across.1, along.1), F64(radius))
+    length += max(leaves - enters, 0.0)
+  }
+
+  length / (2000.0 * F64(radius))
+}
+
+test "any tree's share agrees with measuring rays across the ground" (
+  patches: Patches,
+  column: Step,
+  row: Step,
+  reach: Step,
+) {
+  plot = Patch { column: 0, row: 0, columns: 7, rows: 6 }.area()
+  var ground = Ground(plot, [])
+  for patch in patches {
+    ground = Ground(plot, ground.gaps + [patch.area()]) catch _ { continue }
+  }
+
+  center = Point { x: origin.x + 1000 * column + 1000, y: origin.y + 1000 * row }
+  radius = 1000 + 1300 * reach
+  expected = measured_share(plot, center, radius)
+    - ground.gaps.sum(gap => measured_share(gap, center, radius))
+  share = if mapped_share(ground, center, radius) is some(found) { F64(found) } else { 0.0 }
+  expect (share - expected).abs() < 0.00001
+}
+
+test "the nearer a tree is to an edge or a gap, the more it's corrected" {
+  strip = Rectangle { west: 40_000, south: 0, east: 50_000, north: 100_000 }
+  var previous: Share = 1
+  for distance in reverse 0..600 {
+    offset = distance * 10
+    share = share_at(offset, 50_000) else panic("half is mapped")
+    expect share < previous
+    expect share_at(100_000 - offset, 50_000) == share
+    expect share_at(50_000, offset) == share and share_at(50_000, 100_000 - offset) == share
+    expect share_at(50_000 + offset, 50_000, [strip]) == share
+    previous = share
+  }
+}
