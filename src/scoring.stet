@@ -100,6 +100,7 @@ spec fn Method.share_at(self, position: Point) -> Share? {
 pub fn Method.share_for(self, record: Record) -> Share {
   claim succeeds == (@share_at(record.tree.position) is not none)
   claim if succeeds { @share_at(record.tree.position) == result }
+  claim if fails Unscorable { line, .. } { line == record.line }
 
   ground = @ground else return 1
   if not ground.holds(record.tree.position) {
@@ -110,11 +111,18 @@ pub fn Method.share_for(self, record: Record) -> Share {
     else fail Unscorable { line: record.line, reason: :barely_mapped }
 }
 
+// Whether the corrected score would be at most 9 million million.
+spec fn fits(crowding: F64, share: Share) -> Bool {
+  rounded(crowding) is some(score) and score.units <= 9_000_000_000_000 * share.units
+}
+
 // Returns none if either score is too large.
 pub fn Scores.of(crowding: F64, share: Share) -> Scores? {
   claim if result is some(scores) {
     rounded(crowding) == scores.before and scores.is_divided_by(share)
   }
+
+  claim if fits(crowding, share) { result is not none }
 
   before = Score(try Millionths.from_float(crowding, :half_even))
   Scores { before, share, after: try corrected(before, share) }
@@ -125,9 +133,13 @@ pub data Standing { index: Int, neighbor_count: Int, scores: Scores }
 
 fn standing_of(census: Census, grid: Grid, method: Method, index: Int) -> Standing {
   require 0 <= index < census.records.size and index < grid.trees.size
+  proved require grid.trees[index] == census.records[index].tree and grid.radius == method.radius
   claim if succeeds { result.index == index and result.is_fair(census, method) }
   claim if succeeds { result.has_old_score(grid.trees, grid.radius) }
   claim if succeeds { result.has_new_score(census, method) }
+  claim if fails Unscorable { line, .. } {
+    line == census.records[index].line and is_unscorable(grid.trees, method, index)
+  }
 
   record = census.records[index]
   share = method.share_for(record)
@@ -178,6 +190,23 @@ spec fn Standing.is_fair(self, census: Census, method: Method) -> Bool {
     }
 }
 
+// Whether the tree at `index` has no mapped share, or the old module gave it too large a score.
+spec fn is_unscorable(trees: [Tree], method: Method, index: Int) -> Bool {
+  trees.get(index) is some(focal)
+    and if method.share_at(focal.position) is some(share) {
+      if old_neighbors(trees, method.radius, index).size == 0 {
+        not fits(0.0, share)
+      } else {
+        any OldModule.pair_scores(tree, others) returned answer {
+          is_about(tree, others, trees, method.radius, index)
+            and not fits(sum_in_order(answer), share)
+        }
+      }
+    } else {
+      true
+    }
+}
+
 // The three lists line up, and have an item for each living tree, in the order of the file.
 pub data Ranking { standings: List<Standing>, old_ranks: List<Int>, new_ranks: List<Int> }
 
@@ -204,6 +233,15 @@ pub fn Ranking.of(census: Census, method: Method) -> Ranking {
   claim if succeeds {
     result.old_ranks == rank(result.standings.map(standing => standing.scores.before))
       and result.new_ranks == rank(result.standings.map(standing => standing.scores.after))
+  }
+
+  // A census is only refused for a living tree that can't be scored, whose line is given.
+  claim if fails Unscorable { line, .. } {
+    any index, record in census.records {
+      record.line == line
+        and record.tree.is_alive()
+        and is_unscorable(census.records.map(each => each.tree), method, index)
+    }
   }
 
   grid = grid_of(census, method.radius)

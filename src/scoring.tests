@@ -106,3 +106,9 @@ test "the contributions add up to the scores, apart from rounding" (plantings: L
     expect 2 * (after - standing.scores.after.units).abs() <= 5 * (parts.size + 1)
   }
 }
+
+// The claims on Ranking.of speak of rounding 0.0, which the prover can't work out.
+test "a tree with no neighbors scores 0, however little is mapped" {
+  share: Share = each(0.000001, 0.5, 1)
+  expect Scores.of(0.0, share) == Scores { before: 0, share, after: 0 }
+}
