@@ -261,13 +261,52 @@ pub fn Ranking.rise(self, at: Int) -> Int { @old_ranks[at] - @new_ranks[at] }
 // What one neighbor adds to a tree's scores.
 pub data Contribution { neighbor: Int, scores: Scores }
 
+spec fn Contribution.is_among(self, neighbors: [Int], pair_scores: [PairScore]) -> Bool {
+  any at, neighbor in neighbors {
+    neighbor == @neighbor
+      and pair_scores.get(at) is some(score)
+      and rounded(score) == @scores.before
+  }
+}
+
 // Returns the largest first. These aren't kept in a Standing, since a large plot has many millions.
 pub fn contributions(grid: Grid, standing: Standing) -> List<Contribution> {
   require 0 <= standing.index < grid.trees.size
+  claim is_permutation(
+    result.map(part => part.neighbor),
+    old_neighbors(grid.trees, grid.radius, standing.index),
+  )
+
+  // Each old contribution is what the old module gave for that very neighbor.
+  claim result.size == 0
+    or any OldModule.pair_scores(tree, others) returned answer {
+      is_about(tree, others, grid.trees, grid.radius, standing.index) and every part in result {
+        part.is_among(old_neighbors(grid.trees, grid.radius, standing.index), answer)
+      }
+    }
+
+  claim every part in result { part.scores.is_divided_by(standing.scores.share) }
+  claim every a in 0..result.size {
+    every b in 0..a { result[b].scores.before >= result[a].scores.before }
+  }
+
+  // No tree is listed as its own neighbor, and no dead one as anybody's.
+  claim every part in result {
+    part.neighbor != standing.index
+      and grid.trees.get(part.neighbor) is some(other)
+      and other.status != :dead
+  }
 
   competition = Competition.of(grid, standing.index)
   var parts = List<Contribution>()
   for at, neighbor in competition.neighbors {
+    invariant parts.map(part => part.neighbor) == competition.neighbors[..at]
+    invariant every part in parts {
+      part.is_among(competition.neighbors, competition.pair_scores)
+    }
+
+    invariant every part in parts { part.scores.is_divided_by(standing.scores.share) }
+
     scores = Scores.of(competition.pair_scores[at], standing.scores.share)
       else panic("a part is no larger than the whole score, which fit")
     parts.push(Contribution { neighbor, scores })
