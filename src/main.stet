@@ -10,7 +10,7 @@ import ./inventory { BadRecord, Census, MissingColumn }
 import ./moves
 import ./options { MethodOptions, RadiusInMeters }
 import ./reports { Scored }
-import ./scoring { Method, Ranking, grid_of }
+import ./scoring { Method, Ranking, contributions, grid_of }
 import ./trees { Radius }
 import ./verify
 
@@ -58,6 +58,19 @@ fn method_of(options: MethodOptions) -> Method {
 }
 
 fn score_file(file: cli.File, method: Method) -> List<Scored> {
+  // Every census that was read is kept, in order, beside its own ranking.
+  claim if succeeds {
+    any inventory.read(_) returned censuses { result.map(scored => scored.census) == censuses }
+  }
+
+  claim if succeeds {
+    every scored in result {
+      any Ranking.of(census, _) returned ranking {
+        census == scored.census and ranking == scored.ranking
+      }
+    }
+  }
+
   var results = List<Scored>()
   for census in take read_censuses(file) {
     ranking = Ranking.of(census, method) catch e {
@@ -82,7 +95,23 @@ fn verify_file(file: cli.File, radius: Radius) {
   if not agrees { fail Disagreement {} }
 }
 
+spec fn Command.method_options(self) -> MethodOptions? {
+  match self {
+    :scores(_, options) | :neighbors(_, options) | :moves(_, options, _) => options
+    :verify(_, _) => none
+  }
+}
+
 fn run(command: Command) {
+  // Trees are scored with the radius and the ground that the command line gave.
+  claim before Ranking.of(_, method) {
+    command.method_options() is some(options) and options.asks_for(method)
+  }
+
+  claim before contributions(grid, _) {
+    command.method_options() is some(options) and grid.radius == options.radius.units
+  }
+
   match command {
     :scores(file, options) => {
       results = score_file(file, method_of(options))

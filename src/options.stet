@@ -1,6 +1,6 @@
 // The options that say how trees are scored.
 import cli
-import ./ground { Ground, Rectangle }
+import ./ground { Ground, Rectangle, gaps_fit }
 import ./scoring { Method }
 import ./trees { Meters }
 
@@ -19,7 +19,19 @@ pub MethodOptions is cli.Cli {
   radius as "--radius METERS", plot as "--plot W,S,E,N", gaps as "--gap W,S,E,N"
 }
 
+pub spec fn MethodOptions.asks_for(self, method: Method) -> Bool {
+  method.radius == @radius.units
+    and if method.ground is some(ground) {
+      not @no_correction and @plot == ground.plot and @gaps == ground.gaps
+    } else {
+      @no_correction
+    }
+}
+
 pub fn MethodOptions.method(self) -> Method {
+  claim succeeds == (@no_correction or (@plot is some(area) and gaps_fit(area, @gaps)))
+  claim if succeeds { @asks_for(result) }
+
   radius = @radius.units
   if @no_correction { return Method { radius, ground: none } }
   plot = @plot else panic("the correction needs a plot")
