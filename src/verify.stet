@@ -1,14 +1,23 @@
 // Runs the old loop over a census, so that researchers can see the grid agree on their own data.
 import ./grid { Grid }
 import ./inventory { Census }
-import ./old_module { OldModule }
+import ./old_module { OldModule, OldResult }
 import ./scoring { Competition }
 
 // Returns the indexes of the trees whose neighbors or uncorrected score aren't exactly the old
 // ones.
 pub fn find_differences(grid: Grid) -> List<Int> {
+  claim before OldModule.score_all(trees, radius) { trees == grid.trees and radius == grid.radius }
+  claim any OldModule.score_all(_, _) returned answers {
+    every index in 0..grid.trees.size { is_judged(answers, index, result.has(index)) }
+  }
+
   var differing = List<Int>()
-  for index, expected in OldModule.score_all(grid.trees, grid.radius) {
+  old_results = OldModule.score_all(grid.trees, grid.radius)
+  for index, expected in old_results {
+    invariant every listed in differing { listed < index }
+    invariant every done in 0..index { is_judged(old_results, done, differing.has(done)) }
+
     found = Competition.of(grid, index)
     if found.neighbors != expected.neighbors or found.total() != expected.score {
       differing.push(index)
@@ -16,6 +25,16 @@ pub fn find_differences(grid: Grid) -> List<Int> {
   }
 
   differing
+}
+
+// Whether this tree was scored by the grid, and is listed exactly if that differs from the old
+// loop.
+spec fn is_judged(answers: [OldResult], index: Int, is_listed: Bool) -> Bool {
+  any Competition.of(_, focal) returned found {
+    focal == index
+      and answers.get(index) is some(answer)
+      and is_listed != (found.neighbors == answer.neighbors and found.total() == answer.score)
+  }
 }
 
 pub fn describe(census: Census, differing: [Int]) -> Text {
