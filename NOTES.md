@@ -5,13 +5,14 @@
 2. **Is a tree that is recorded dead, and alive in a later census, a mistake or a resprout?** Either guess could let a dead tree compete, so the file is refused. A resprout needs a tag of its own.
 3. **What shapes does mapped ground have?** It is taken to be one rectangle along the axes, less any rectangular gaps, and the same in every census. Round and slanted plots can't be described.
 4. **Are the published rankings the old module's?** They are taken to be its ranking of all the living trees of one census. No published table is read.
+5. **Are the forest's stems clumped, or planted in rows?** The correction takes a tree's unmapped ground to crowd it as much as its mapped ground does. Clumps and rows break that, and the new scores can then be further from the truth than the old ones. README.md has the figures. The program doesn't detect such a forest, and corrects it like any other.
 
 ## Rules that must always hold
 1. With the edge correction off, each tree has exactly the neighbors and the score that the old module gives it.
 2. A tree never competes with itself.
 3. A tree never competes with one that is already dead at that census.
 4. A tree whose whole neighborhood is mapped gets no correction.
-5. The correction never makes a tree look less crowded, and on average it gives edge trees the score that a larger map would.
+5. The correction never makes a tree look less crowded. Where trees are scattered at random, it also gives edge trees, on average, the score that a larger map would. That doesn't hold where stems are clumped or planted in rows (open question 5).
 6. A more crowded tree always ranks ahead of a less crowded one, and equal scores share a rank.
 
 ## Other rules

@@ -3,7 +3,19 @@
 `crowding` scores how crowded each tree in a research plot is, corrects the score for unmapped ground, and shows which of the old rankings would move.
 
 - The **old score** is Hegyi's index. Each living neighbor within the radius adds its diameter over the tree's own, divided by their distance in meters. The forest's older C module, in legacy/, still scores each pair. A spatial grid replaces its loop over all pairs.
-- The **new score** is the old one divided by the share of the tree's neighborhood that is mapped: 1/2 on an edge and 1/4 in a corner. Near ground counts for more than far ground, as near trees do. This assumes that the unmapped forest is like the mapped forest beside it.
+- The **new score** is the old one divided by the share of the tree's neighborhood that is mapped: 1/2 on an edge and 1/4 in a corner. Near ground counts for more than far ground, as near trees do. This is right on average only where trees are scattered at random.
+
+## Where the correction stops being right
+These plots were cut from larger synthetic forests, whose maps give the true scores. The figures are the average errors in edge trees' scores, at a radius of 6 m.
+
+| Forest | Plot | Old scores | New scores |
+|-|-|-|-|
+| Scattered at random | 40 m square | over 15% too low | within 1% |
+| Three stems to a spot, about 260 living spots a hectare | 60 m square | 3% too low | 22% too high |
+| Planted 3 m apart, with the border halfway between rows | 60 m square | 21% too low | 7% too low |
+| Planted 3 m apart, with the border along a row | 60 m square | 21% too low | 23% too high |
+
+A clumped tree gets most of its score from its fellow stems, which are already mapped, and the correction scales that part up too. So in clumped or planted stands, the new scores can be worse than the old ones, and a change in rank may come from the correction's own bias. Trees whose whole neighborhood is mapped keep their scores in any forest.
 
 ## Running it
 Build it with `stet release -o out/crowding`, which needs a C compiler. Keep out/crowding.foreign beside the program.
@@ -47,6 +59,6 @@ Four censuses of 250,000 trees on 50 hectares, at a radius of 6 m, take about 15
 
 ## What's only tested
 - Nothing is proved about the C code. That its loop has the same neighbors as the grid, and the same scores to the last bit, is tested on generated forests, and `verify` checks it on yours. Each pair score that it returns is checked at run time to be positive and finite.
-- The size of the correction. Shares are compared with sampling the ground. On plots cut from larger random forests, edge trees' old scores average over 15% too low, and their new scores are within 1% on average. A single tree's new score is still an estimate.
+- The size of the correction. Shares are compared with sampling the ground, and the table above comes from tests. A single tree's new score is still an estimate.
 - The two definitions that the proofs rest on: that mapped ground is the plot less its gaps, and that a tree is living unless its row says dead.
 - Reading the file and the options, and printing the reports.

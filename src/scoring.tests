@@ -71,25 +71,59 @@ test "trees that are placed alike in a plantation tie" {
   }
 }
 
-// A plot is cut from a larger forest, whose map shows how crowded the plot's edge trees really are.
-test "on average, the correction gives edge trees the scores that a larger map would" {
-  var truth = 0.0, before = 0.0, after = 0.0
-  for seed in 0..20 {
-    forest = scattered(1000, 52_000, u64(seed))
-    inside =
-      forest.filter(tree => 6000 <= tree.position.x <= 46_000 and 6000 <= tree.position.y <= 46_000)
-    true_scores = OldModule.score_all(forest, 6000)
-    for standing in Ranking.of(census_of(inside), square_plot(6000, 46_000)).standings {
-      if standing.scores.share == 1 { continue }
-      place = forest.find(inside[standing.index]) else panic("the plot is part of the forest")
-      truth += true_scores[place].score
-      before += F64(standing.scores.before)
-      after += F64(standing.scores.after)
-    }
+// The sums of some edge trees' scores: as a larger map gives them, and before and after correcting.
+data EdgeTotals { truth: F64 = 0.0, before: F64 = 0.0, after: F64 = 0.0 }
+
+// Cuts a plot from a larger forest, whose map shows how crowded the plot's edge trees really are.
+fn EdgeTotals.add_plot(edit self, forest: [Tree], low: Int, high: Int) {
+  var places = List<Int>()
+  for place, tree in forest {
+    if low <= tree.position.x <= high and low <= tree.position.y <= high { places.push(place) }
   }
 
-  expect before / truth < 0.85
-  expect 0.99 < after / truth < 1.01
+  true_scores = OldModule.score_all(forest, 6000)
+  census = census_of(places.map(place => forest[place]))
+  for standing in Ranking.of(census, square_plot(low, high)).standings {
+    if standing.scores.share == 1 { continue }
+    @truth += true_scores[places[standing.index]].score
+    @before += F64(standing.scores.before)
+    @after += F64(standing.scores.after)
+  }
+}
+
+test "among randomly scattered trees, the correction is right on average" {
+  var totals = EdgeTotals {}
+  for seed in 0..20 {
+    totals.add_plot(scattered(1000, 52_000, u64(seed)), 6000, 46_000)
+  }
+
+  expect totals.before / totals.truth < 0.85
+  expect 0.99 < totals.after / totals.truth < 1.01
+}
+
+// The next two tests keep the README's figures true, for forests where the correction is biased.
+fn EdgeTotals.percent_errors(self) -> (F64, F64) {
+  ((100.0 * (@before / @truth - 1.0)).round(), (100.0 * (@after / @truth - 1.0)).round())
+}
+
+// A tree's fellow stems are all mapped, but their large part of its score is scaled up too.
+test "where stems stand three to a spot, the correction overshoots" {
+  var totals = EdgeTotals {}
+  for seed in 0..20 {
+    forest = scattered(150, 72_000, u64(seed)).flat_map(tree => List.filled(3, tree))
+    totals.add_plot(forest, 6000, 66_000)
+  }
+
+  expect totals.percent_errors() == (-3.0, 22.0)
+}
+
+test "in a plantation, the correction's error depends on where the border falls" {
+  forest = List.filled_by(676, at => living(at % 26 * 3000, at / 26 * 3000))
+  var between_rows = EdgeTotals {}, along_rows = EdgeTotals {}
+  between_rows.add_plot(forest, 7500, 67_500)
+  along_rows.add_plot(forest, 6000, 66_000)
+  expect between_rows.percent_errors() == (-21.0, -7.0)
+  expect along_rows.percent_errors() == (-21.0, 23.0)
 }
 
 test "the contributions add up to the scores, apart from rounding" (plantings: List<Planting>) {
