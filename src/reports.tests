@@ -1,0 +1,173 @@
+// Runs the real main on generated inventories, and compares each report with a plain model of it.
+// The model shares no code with the program, apart from Decimal's rounding and the mapped share,
+// which correction.tests checks.
+import server/scenarios { CommandResult, run_command, write_file }
+import ./correction { Millionths, mapped_share }
+import ./ground { Ground, Rectangle }
+import ./main
+import ./trees { Point }
+
+// A tree on a lattice of whole meters. It's measured in 2010 and 2020, and grows in between.
+data Life { x: Step, y: Step, dbh: Width, story: Story }
+type Step = Int where 0 <= it <= 9
+type Width = Int where 1 <= it <= 40
+type Story = survives | dies | already_dead | sprouts | is_lost
+type Lives = List<Life> where it.size <= 14
+type Reach = Int where 1 <= it <= 5
+
+data Stem { tag: Text, x: Int, y: Int, dbh: Int }
+
+// Returns none if the census has no row for the tree.
+fn Life.status(self, year: Int) -> Str? {
+  (first, second): (Str?, Str?) = match @story {
+    :survives => ("alive", "alive")
+    :dies => ("alive", "dead")
+    :already_dead => ("dead", "dead")
+    :sprouts => (none, "alive")
+    :is_lost => ("alive", none)
+  }
+
+  if year == 2010 { first } else { second }
+}
+
+fn Life.dbh_in(self, year: Int) -> Int {
+  if year == 2010 { @dbh } else { @dbh + 3 }
+}
+
+// The censuses' rows are mixed, and the later census comes first.
+fn inventory_of(lives: [Life]) -> Text {
+  var text = "tag,census,x,y,dbh,status\n"
+  for at, life in lives {
+    for year in [2020, 2010] {
+      status = life.status(year) else continue
+      text.add("T{at},{year},{life.x},{life.y},{life.dbh_in(year)},{status}\n")
+    }
+  }
+
+  text
+}
+
+fn living_stems(lives: [Life], year: Int) -> List<Stem> {
+  var stems = List<Stem>()
+  for at, life in lives {
+    if life.status(year) == "alive" {
+      stems.push(Stem { tag: "T{at}", x: life.x, y: life.y, dbh: life.dbh_in(year) })
+    }
+  }
+
+  stems
+}
+
+fn distance(a: Stem, b: Stem) -> F64 { F64((a.x - b.x).pow(2) + (a.y - b.y).pow(2)).sqrt() }
+
+// In millimeters at first, as the old module has it, so that the last bit is the same.
+fn hegyi(tree: Stem, other: Stem) -> F64 {
+  meters = F64(((tree.x - other.x).pow(2) + (tree.y - other.y).pow(2)) * 1_000_000).sqrt() / 1000.0
+  F64(other.dbh) / F64(tree.dbh) / max(meters, 0.1)
+}
+
+fn millionths(value: F64) -> Millionths {
+  Millionths.from_float(value, :half_even) else panic("the model's scores are small")
+}
+
+fn divided(score: Millionths, share: Millionths) -> Millionths {
+  score.mul_div(1_000_000, share.units, :half_even) else panic("the model's scores are small")
+}
+
+data Outcome {
+  stem: Stem,
+  rivals: List<Stem>,
+  before: Millionths,
+  share: Millionths,
+  after: Millionths,
+}
+
+// Every point of the lattice is on mapped ground, since the gap is no wider than one step.
+const ground_options = "--plot 0,0,9,10 --gap 4,5,5,7"
+
+fn share_of(stem: Stem, reach: Reach) -> Millionths {
+  plot = Rectangle { west: 0, south: 0, east: 9000, north: 10_000 }
+  gap = Rectangle { west: 4000, south: 5000, east: 5000, north: 7000 }
+  center = Point { x: stem.x * 1000, y: stem.y * 1000 }
+  mapped_share(Ground(plot, [gap]), center, reach * 1000) else panic("some is mapped")
+}
+
+fn outcomes_of(stems: [Stem], reach: Reach, is_corrected: Bool) -> List<Outcome> {
+  stems.map(stem => {
+    rivals = stems.filter(other => other.tag != stem.tag and distance(stem, other) <= F64(reach))
+    var total = 0.0
+    for other in rivals { total += hegyi(stem, other) }
+
+    before = millionths(total)
+    share: Millionths = if is_corrected { share_of(stem, reach) } else { 1 }
+    Outcome { stem, rivals, before, share, after: divided(before, share) }
+  })
+}
+
+fn Outcome.ranks(self, all: [Outcome]) -> (Int, Int) {
+  (1 + all.count(other => other.before > @before), 1 + all.count(other => other.after > @after))
+}
+
+fn score_rows(year: Int, all: [Outcome]) -> Text {
+  all
+    .map(tree => {
+      (was, now) = tree.ranks(all)
+      "{year},{tree.stem.tag},{tree.rivals.size},{tree.before},{tree.share},{tree.after},{was},{now},{was - now}\n"
+    })
+    .join("")
+}
+
+fn neighbor_rows(year: Int, all: [Outcome]) -> Text {
+  var rows = ""
+  for tree in all {
+    for other in tree.rivals.sorted_by(rival => -millionths(hegyi(tree.stem, rival)).units) {
+      part = millionths(hegyi(tree.stem, other))
+      meters = distance(tree.stem, other).to_fixed(3)
+      rows.add("{year},{tree.stem.tag},{other.tag},{meters},{part},{divided(part, tree.share)}\n")
+    }
+  }
+
+  rows
+}
+
+// Each row has single spaces between its cells. main.tests checks how the table is laid out.
+fn move_rows(all: [Outcome], top: Int) -> List<Text> {
+  all.sorted_by(tree => tree.ranks(all)).filter_map(tree => {
+    (was, now) = tree.ranks(all)
+    if was == now or (was > top and now > top) { return none }
+    sign = if now < was { "+" } else { "" }
+    "{tree.stem.tag} {was} {now} {sign}{was - now} {tree.before} {tree.after}"
+  })
+}
+
+test "the reports agree with a plain model" (
+  lives: Lives,
+  reach: Reach,
+  is_corrected: Bool,
+  top: Reach?,
+) with scenarios {
+  var scores =
+    "census,tag,neighbors,old_score,mapped_share,new_score,old_rank,new_rank,rank_change\n"
+  var neighbors = "census,tag,neighbor,distance,old_contribution,new_contribution\n"
+  var moves = List<Text>()
+  for year in [2010, 2020] {
+    all = outcomes_of(living_stems(lives, year), reach, is_corrected)
+    scores.add(score_rows(year, all))
+    neighbors.add(neighbor_rows(year, all))
+    moves.append(move_rows(all, top else lives.size))
+  }
+
+  switch = if is_corrected { "" } else { " --no-correction" }
+  options = "in --radius {reach} {ground_options}{switch}"
+  limit = if top is some(places) { " --top {places}" } else { "" }
+  scenarios.run(main.main, autostart: false, () => {
+    write_file("in", inventory_of(lives))
+    expect run_command("scores {options}") == CommandResult { stdout: scores }
+    expect run_command("neighbors {options}") == CommandResult { stdout: neighbors }
+
+    shown = run_command("moves {options}{limit}")
+    expect shown.exit_code == 0
+    rows = shown.stdout.lines().filter(line => line.starts_with("T"))
+    expect rows.map(row => row.words().list().join(" ")) == moves
+  })
+}
