@@ -65,6 +65,8 @@ test "a mistake in the options is refused" with scenarios {
       == refuses("--radius: must be above 0 and at most 1000000 (see --help)")
     expect run_command("scores plot.csv {method} --gap 0,0,31,1")
       == refuses("a gap reaches outside the plot")
+    expect run_command("scores plot.csv {method} --gap 0,0,2,2 --gap 1,1,3,3")
+      == refuses("two gaps overlap")
     expect run_command("scores x {method}") == refuses("\"x\": no such file or folder")
   })
 }
@@ -79,6 +81,12 @@ test "a mistake in the file is refused with its line, and nothing is printed" wi
         "b,1,1e9,0,5,alive",
         "line 3: x and y must be within 100000000 of 0, with at most 3 decimals",
       ),
+      (",1,1,0,5,alive", "line 3: the tag is empty"),
+      (
+        "b,1,1,0,0,alive",
+        "line 3: a living tree needs a dbh above 0 and up to 10000, with at most 3 decimals",
+      ),
+      ("a,0,0,0,,dead", "line 2: this tree is alive, but was dead in an earlier census, on line 3"),
       ("b,1", "a row has a different number of cells than the header, on line 3"),
     ] {
       write_file("in", header + "a,1,0,0,5,alive\n{row}\n")
@@ -87,6 +95,25 @@ test "a mistake in the file is refused with its line, and nothing is printed" wi
 
     write_file("in", "")
     expect run_command("scores in {method}") == refuses("in: there's no column named tag")
+  })
+}
+
+test "no report prints its first census if a later one is refused" with scenarios {
+  command = each("scores", "neighbors", "moves")
+  with_tool(() => {
+    write_file("in", header + "a,1,0,0,5,alive\nb,1,1,0,5,alive\nb,2,31,0,5,alive\n")
+    expect run_command("{command} in {method}")
+      == refuses("in: line 4: this living tree isn't on mapped ground")
+  })
+}
+
+// R names a column of row numbers X, which mustn't be taken for the position.
+test "two columns with one name are refused, whatever their case" with scenarios {
+  columns = each("X,note", "note,note")
+  with_tool(() => {
+    write_file("in", "{columns},{header}1,,a,1,0,0,5,alive\n")
+    expect run_command("scores in {method}")
+      == refuses("in: two columns have the same name, on line 1")
   })
 }
 
