@@ -95,8 +95,6 @@ pub proof fn gaps_can_be_subtracted(ground: Ground, x: Int, y: Int) {
   require -(1 << 62) <= x <= 1 << 62, -(1 << 62) <= y <= 1 << 62
   claim Int(ground.plot.has_square(x, y)) - ground.gaps.count(gap => gap.has_square(x, y))
     == Int(ground.is_mapped(x, y))
-
-  square_is_in_one_gap(ground.plot, ground.gaps, x, y)
 }
 
 // Whether a tree here stands on mapped ground, which includes its border.

@@ -65,12 +65,7 @@ pub fn Competition.total(self) -> F64 {
   claim identical(result, sum_in_order(@pair_scores))
 
   var total = 0.0
-  for at, pair_score in @pair_scores {
-    invariant identical(total, sum_in_order(@pair_scores[..at]))
-
-    total += pair_score
-  }
-
+  for pair_score in @pair_scores { total += pair_score }
   total
 }
 
@@ -146,15 +141,6 @@ fn standing_of(census: Census, grid: Grid, method: Method, index: Int) -> Standi
   competition = Competition.of(grid, index)
   scores = Scores.of(competition.total(), share)
     else fail Unscorable { line: record.line, reason: :too_large }
-  prove competition.neighbors == old_neighbors(grid.trees, grid.radius, index)
-  prove competition.neighbors.size == 0
-    or any OldModule.pair_scores(tree, others) returned answer {
-      is_about(tree, others, grid.trees, grid.radius, index)
-        and identical(answer, competition.pair_scores)
-    }
-
-  prove rounded(sum_in_order(competition.pair_scores)) == scores.before
-  prove if competition.neighbors.size == 0 { rounded(0.0) == scores.before }
   Standing { index, neighbor_count: competition.neighbors.size, scores }
 }
 

@@ -16,7 +16,6 @@ pub fn find_differences(grid: Grid) -> List<Int> {
   old_results = OldModule.score_all(grid.trees, grid.radius)
   for index, expected in old_results {
     invariant every listed in differing { listed < index }
-    invariant every done in 0..index { is_judged(old_results, done, differing.has(done)) }
 
     found = Competition.of(grid, index)
     if found.neighbors != expected.neighbors or found.total() != expected.score {

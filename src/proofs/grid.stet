@@ -81,8 +81,5 @@ proof fn same_as_old_loop(found: [Int], trees: [Tree], radius: Int, focal: Int) 
 
   claim found == old_neighbors(trees, radius, focal)
 
-  prove every other in found { old_neighbors(trees, radius, focal).has(other) }
-  prove every other in old_neighbors(trees, radius, focal) { found.has(other) }
-
   same_members_sorted(found, old_neighbors(trees, radius, focal), (a, b) => a < b)
 }

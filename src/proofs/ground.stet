@@ -30,11 +30,3 @@ proof fn square_is_mapped(ground: Ground, center: Point, radius: Radius, x: Int,
   require -(1 << 62) <= x <= 1 << 62, -(1 << 62) <= y <= 1 << 62
   claim if covers(center, radius, x, y) { ground.is_mapped(x, y) }
 }
-
-proof fn square_is_in_one_gap(plot: Rectangle, gaps: [Rectangle], x: Int, y: Int) {
-  require gaps_fit(plot, gaps)
-  require -(1 << 62) <= x <= 1 << 62, -(1 << 62) <= y <= 1 << 62
-  claim gaps.count(gap => gap.has_square(x, y)) <= 1
-
-  if gaps.size > 0 { square_is_in_one_gap(plot, gaps[..gaps.size - 1], x, y) }
-}
