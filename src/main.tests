@@ -117,6 +117,25 @@ test "two columns with one name are refused, whatever their case" with scenarios
   })
 }
 
+// To a CSV reader, all that lies between the two ditto marks is one note, and b and c aren't there.
+test "ditto marks in a column of notes don't hide the trees between them" with scenarios {
+  with_tool(() => {
+    write_file(
+      "in",
+      """
+        tag,census,x,y,dbh,status,note
+        a,1,0,10,20,alive,"
+        b,1,4,10,30,alive,
+        c,1,5,10,30,alive,"
+        d,1,6,10,30,alive,
+        """,
+    )
+    expect run_command("scores in {method}") == refuses(
+      "in: line 2: a quoted cell seems to hold the rows below it (remove the stray quote, or the cell's line breaks)"
+    )
+  })
+}
+
 test "a reader that goes away ends the tool with 141" with scenarios {
   with_tool(() => {
     process = start_command("scores plot.csv {method}")
