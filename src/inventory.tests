@@ -105,3 +105,35 @@ fn contradicts(first: Sighting, second: Sighting) -> Bool {
   is_revival = first.census < second.census and first.status is :dead and second.status is :alive
   first.tag == second.tag and (first.census == second.census or is_revival)
 }
+
+// What people leave in a column that isn't read. Only a stray note is out of place in a CSV file.
+table Note    | cell: Str               | is_stray: Bool {
+  blank       | ""                      | false
+  plain       | "leaning"               | false
+  many_commas | "\"a,b,c,d,e,f,g,h,i\"" | false
+  two_lines   | "\"hollow,\nleaning\""  | false
+  ditto       | "\""                    | true
+  unclosed    | "\"forked"              | true
+  inches      | "scar of 6\""           | true
+}
+
+data Margins { left: Note, right: Note }
+
+test "whatever the notes hold, every tree is read or the file is refused" (
+  top: Margins,
+  rows: List<Margins>,
+) {
+  right_name = if top.right == top.left { "" } else { top.right.cell }
+  var text = "{top.left.cell},tag,census,x,y,dbh,status,{right_name}\n"
+  for at, row in rows {
+    text.add("{row.left.cell},{at},1,0,0,5,alive,{row.right.cell}\n")
+  }
+
+  censuses = read(text) catch _ {
+    expect ([top] + rows).any(row => row.left.is_stray or row.right.is_stray)
+    return
+  }
+
+  tags = censuses.flat_map(census => census.records.map(record => record.tag))
+  expect tags == List.filled_by(rows.size, at => "{at}")
+}
