@@ -11,6 +11,7 @@ pub data MissingColumn { name: Text }
 pub data BadRecord { line: Int, problem: Problem }
 
 pub type Problem =
+  | hidden_rows
   | no_tag
   | bad_position
   | bad_diameter
@@ -19,6 +20,7 @@ pub type Problem =
 
 pub fn BadRecord.message(self) -> Text {
   reason = match @problem {
+    :hidden_rows => "a quoted cell seems to hold the rows below it (remove the stray quote, or the cell's line breaks)"
     :no_tag => "the tag is empty"
     :bad_position => "x and y must be within 100000000 of 0, with at most 3 decimals"
     :bad_diameter => "a living tree needs a dbh above 0 and up to 10000, with at most 3 decimals"
@@ -51,14 +53,25 @@ fn Row.record(self, line: Int) -> Record {
   Record { line, tag: @tag, census: @census, tree: Tree { position: Point { x, y }, status } }
 }
 
+// Two stray quotes in a column, such as ditto marks, make one cell of the rows between them. Unlike
+// a note of several lines, that cell has at least a whole row's commas.
+fn refuse_hidden_rows(cells: [Text], line: Int) {
+  if cells.any(cell => cell.has('\n') and cell.count(",") >= cells.size - 1) {
+    fail BadRecord { line, problem: :hidden_rows }
+  }
+}
+
 fn read_records(text: Str) -> List<Record> {
   var reader = csv.named_reader(text, ','), records = List<Record>()
+  refuse_hidden_rows(reader.names, reader.line)
   reader.rename_columns(name => name.trim().lower_ascii())
   for column in csv.column_names<Row>() {
     if not reader.names.has(column) { fail MissingColumn { name: column } }
   }
 
   while reader.next() {
+    refuse_hidden_rows(reader.row, reader.line)
+
     // A spreadsheet saves an empty row as commas.
     if reader.row.all(cell => cell.is_blank()) { continue }
     row = reader.decode<Row>(csv.RecordOptions { trim_cells: true })

@@ -106,6 +106,16 @@ fn contradicts(first: Sighting, second: Sighting) -> Bool {
   first.tag == second.tag and (first.census == second.census or is_revival)
 }
 
+test "a cell of several lines is only refused if it has a row's commas" {
+  start = "tag,census,x,y,dbh,status,note\na,1,0,0,5,alive,"
+  expect read(start + "\"a,b,c\r\nd,e,f,g\"")[0].records.size == 1
+  expect read(start + "\"\r\nb,1,0,0,5,alive,\"") fails BadRecord { line: 2, problem: :hidden_rows }
+  expect read("\ntag,census,x,y,dbh,status,\"\na,1,0,0,5,alive,\"") fails BadRecord {
+    line: 2,
+    problem: :hidden_rows,
+  }
+}
+
 // What people leave in a column that isn't read. Only a stray note is out of place in a CSV file.
 table Note    | cell: Str               | is_stray: Bool {
   blank       | ""                      | false
