@@ -136,6 +136,20 @@ test "ditto marks in a column of notes don't hide the trees between them" with s
   })
 }
 
+// Text that's pasted into a spreadsheet often ends in a no-break space or a line break.
+test "a space after its tag can't make one tree into two" with scenarios {
+  tag = each("a\u{a0}", "\"a\n\"")
+  with_tool(() => {
+    write_file("in", header + "a,1,0,0,5,alive\n{tag},1,0,0,5,alive\n")
+    expect run_command("neighbors in {method}")
+      == refuses("in: line 3: this tag is already in this census, on line 2")
+
+    write_file("in", header + "a,1,0,0,,dead\n{tag},2,0,0,5,alive\nb,2,1,0,5,alive\n")
+    expect run_command("neighbors in {method}")
+      == refuses("in: line 3: this tree is alive, but was dead in an earlier census, on line 2")
+  })
+}
+
 test "a reader that goes away ends the tool with 141" with scenarios {
   with_tool(() => {
     process = start_command("scores plot.csv {method}")
