@@ -60,6 +60,20 @@ test "a tag can't be in one census twice" {
   }
 }
 
+// Unicode has no whitespace above U+3000.
+test "whitespace of any kind is dropped around a tag or a column's name, and kept inside" {
+  for code in 0..=0x3000 {
+    space = Char.of(u32(code)) else panic("the surrogates are higher")
+    if not space.is_space() { continue }
+
+    start = "\"{space}tag{space}\",census,x,y,dbh,status\n"
+    rest = ",1,0,0,5,alive"
+    expect read("{header}\"{space} a{space}b {space}\"{rest}")[0].records[0].tag == "a{space}b"
+    expect read("{header}\"{space}\"{rest}") fails BadRecord { line: 2, problem: :no_tag }
+    expect read("{start}a{rest}")[0].records[0].tag == "a"
+  }
+}
+
 test "a dead tree can't come back, whatever the order of the rows" {
   expect read(header + "a,4,0,0,,dead\na,3,0,0,5,alive\na,1,0,0,,dead") fails BadRecord {
     line: 3,
