@@ -21,7 +21,8 @@
 - Scores and shares are rounded to 6 decimals. The new score and both ranks come from those printed figures, and ties rank as 1, 2, 2, 4. Contributions are rounded one by one, so their sum can differ from the score in the last digits.
 - A tree that gets no correction can still change rank, when edge trees pass it.
 - Lengths have at most 3 decimals, and finer ones are refused, not rounded. Coordinates are within 100,000 km of 0, the radius is at most 1,000 km, and a diameter is above 0 and at most 10,000 cm.
-- Columns may be in any order and any case, other columns are ignored, and spaces around a cell are dropped. A file in which any two columns have the same name, such as x and X, is refused. Tags are compared exactly, so 7 and 007 are two trees.
+- Columns may be in any order and any case, and other columns are ignored. A file in which any two columns have the same name, such as x and X, is refused, but several may have no name.
+- Spaces and tabs around a cell are dropped. Around a tag or a column's name, so is any other whitespace, such as a no-break space or a line break. Tags are then compared exactly, so 7 and 007 are two trees.
 - A quoted cell may span lines, but is refused if it also has as many commas as a row. That is how two stray quotes, such as ditto marks, look when they hide the rows between them.
 - A dead tree needs a position, but its dbh isn't read. It has no score, no rank and no row in the reports.
 - A tree with no row in a census takes no part in it. A tree's position may differ between censuses.

@@ -1,5 +1,6 @@
 // Reads a forest's inventory: a CSV file with one row for each tree in each census.
 import csv
+import unicode
 import ./trees { Centimeters, Diameter, Point, Status, Tree, parse_coordinate }
 
 pub data Record { line: Int, tag: Text, census: Int, tree: Tree }
@@ -42,7 +43,9 @@ Row is csv.Csv
 fn parse_diameter(text: Str) -> Diameter? { Diameter.of(try Centimeters.read(text)) }
 
 fn Row.record(self, line: Int) -> Record {
-  if @tag.is_empty() { fail BadRecord { line, problem: :no_tag } }
+  // csv only trims spaces and tabs, and a no-break space would make this the tag of another tree.
+  tag = unicode.trim(@tag)
+  if tag.is_empty() { fail BadRecord { line, problem: :no_tag } }
   status: Status = match @status {
     :alive => :alive(parse_diameter(@dbh) else fail BadRecord { line, problem: :bad_diameter })
     :dead => :dead
@@ -50,7 +53,7 @@ fn Row.record(self, line: Int) -> Record {
 
   x = parse_coordinate(@x) else fail BadRecord { line, problem: :bad_position }
   y = parse_coordinate(@y) else fail BadRecord { line, problem: :bad_position }
-  Record { line, tag: @tag, census: @census, tree: Tree { position: Point { x, y }, status } }
+  Record { line, tag, census: @census, tree: Tree { position: Point { x, y }, status } }
 }
 
 // Two stray quotes in a column, such as ditto marks, make one cell of the rows between them. Unlike
@@ -64,7 +67,7 @@ fn refuse_hidden_rows(cells: [Text], line: Int) {
 fn read_records(text: Str) -> List<Record> {
   var reader = csv.named_reader(text, ','), records = List<Record>()
   refuse_hidden_rows(reader.names, reader.line)
-  reader.rename_columns(name => name.trim().lower_ascii())
+  reader.rename_columns(name => unicode.trim(name).lower_ascii())
   for column in csv.column_names<Row>() {
     if not reader.names.has(column) { fail MissingColumn { name: column } }
   }
