@@ -112,6 +112,11 @@ fn run(command: Command) {
     command.method_options() is some(options) and grid.radius == options.radius.units
   }
 
+  // The grid and the old loop would agree at any radius, so a wrong one would go unnoticed.
+  claim before verify.find_differences(grid) {
+    command is :verify(_, options) and grid.radius == options.radius.units
+  }
+
   match command {
     :scores(file, options) => {
       results = score_file(file, method_of(options))
