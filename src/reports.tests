@@ -140,6 +140,14 @@ fn move_rows(all: [Outcome], top: Int) -> List<Text> {
   })
 }
 
+fn summary_of(year: Int, all: [Outcome], moved: Int, top: Int?) -> Text {
+  living = if all.size == 1 { "1 living tree" } else { "{all.size} living trees" }
+  near = all.count(tree => tree.share != 1)
+  moves = if moved == 1 { "1 rank moves" } else { "{moved} ranks move" }
+  scope = if top is some(places) { " in the top {places}" } else { "" }
+  "Census {year}: {living}, {near} near unmapped ground, {moves}{scope}"
+}
+
 test "the reports agree with a plain model" (
   lives: Lives,
   reach: Reach,
@@ -154,7 +162,12 @@ test "the reports agree with a plain model" (
     all = outcomes_of(living_stems(lives, year), reach, is_corrected)
     scores.add(score_rows(year, all))
     neighbors.add(neighbor_rows(year, all))
-    moves.append(move_rows(all, top else lives.size))
+    moved = move_rows(all, top else lives.size)
+    if lives.any(life => life.status(year) is not none) {
+      moves.push(summary_of(year, all, moved.size, top))
+    }
+
+    moves.append(moved)
   }
 
   switch = if is_corrected { "" } else { " --no-correction" }
@@ -167,7 +180,7 @@ test "the reports agree with a plain model" (
 
     shown = run_command("moves {options}{limit}")
     expect shown.exit_code == 0
-    rows = shown.stdout.lines().filter(line => line.starts_with("T"))
+    rows = shown.stdout.lines().filter(line => line.starts_with("T") or line.starts_with("Census"))
     expect rows.map(row => row.words().list().join(" ")) == moves
   })
 }
