@@ -6,14 +6,16 @@
 3. **What shapes does mapped ground have?** It is taken to be one rectangle along the axes, less any rectangular gaps, and the same in every census. Round and slanted plots can't be described.
 4. **Are the published rankings the old module's?** They are taken to be its ranking of all the living trees of one census. No published table is read.
 5. **Are the forest's stems clumped, or planted in rows?** The correction takes a tree's unmapped ground to crowd it as much as its mapped ground does. Clumps and rows break that, and the new scores can then be further from the truth than the old ones. README.md has the figures. The program doesn't detect such a forest, and corrects it like any other.
+6. **Will a radius of a meter or less be used, as for seedlings?** The mapped share ignores the pair score's floor of 0.1 m, which leaves edge trees' new scores about 3% too low at 0.5 m. Allowing for the floor would cure that, and slightly change every corrected score.
+7. **Should scores a millionth apart tie?** Two trees with the same neighborhood can get such scores, and so different ranks, when their sum is halfway between two millionths and their rows are in different orders. The old module's sums differ in the same way, and rule 1 keeps them.
 
 ## Rules that must always hold
 1. With the edge correction off, each tree has exactly the neighbors and the score that the old module gives it.
 2. A tree never competes with itself.
 3. A tree never competes with one that is already dead at that census.
 4. A tree whose whole neighborhood is mapped gets no correction.
-5. The correction never makes a tree look less crowded. Where trees are scattered at random, it also gives edge trees, on average, the score that a larger map would. That doesn't hold where stems are clumped or planted in rows (open question 5).
-6. A more crowded tree always ranks ahead of a less crowded one, and equal scores share a rank.
+5. The correction never makes a tree look less crowded. Where trees are scattered at random and the radius is well above 0.1 m, it also gives edge trees, on average, the score that a larger map would. That doesn't hold where stems are clumped or planted in rows (open question 5).
+6. A more crowded tree always ranks ahead of a less crowded one, and equal scores share a rank. Both go by the printed scores (open question 7).
 
 ## Other rules
 - A tree at exactly the radius is a neighbor. A neighborhood that only touches unmapped ground is whole.

@@ -6,16 +6,19 @@
 - The **new score** is the old one divided by the share of the tree's neighborhood that is mapped: 1/2 on an edge and 1/4 in a corner. Near ground counts for more than far ground, as near trees do. This is right on average only where trees are scattered at random.
 
 ## Where the correction stops being right
-These plots were cut from larger synthetic forests, whose maps give the true scores. The figures are the average errors in edge trees' scores, at a radius of 6 m.
+These plots were cut from larger synthetic forests, whose maps give the true scores. The figures are the average errors in edge trees' scores, at a radius of 6 m unless another is given.
 
 | Forest | Plot | Old scores | New scores |
 |-|-|-|-|
 | Scattered at random | 40 m square | over 15% too low | within 1% |
+| Scattered at random, at a radius of 0.5 m | 3 m square | 20% too low | 3% too low |
 | Three stems to a spot, about 260 living spots a hectare | 60 m square | 3% too low | 22% too high |
 | Planted 3 m apart, with the border halfway between rows | 60 m square | 21% too low | 7% too low |
 | Planted 3 m apart, with the border along a row | 60 m square | 21% too low | 23% too high |
 
 A clumped tree gets most of its score from its fellow stems, which are already mapped, and the correction scales that part up too. So in clumped or planted stands, the new scores can be worse than the old ones, and a change in rank may come from the correction's own bias. Trees whose whole neighborhood is mapped keep their scores in any forest.
+
+At a very small radius the correction falls short, since it ignores the old module's rule that stems closer than 0.1 m count as 0.1 m apart.
 
 ## Running it
 Build it with `stet release -o out/crowding`, which needs a C compiler. Keep out/crowding.foreign beside the program.

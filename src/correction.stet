@@ -7,7 +7,7 @@ import ./ground { Ground, Rectangle }
 import ./trees { Point, Radius }
 
 // Scores and shares are kept just as they're printed, so that a reader can redo the correction and
-// the ranks, and the last bits of a float can't break a tie.
+// the ranks. The last bits of a float then only break a tie that's halfway between two millionths.
 pub type Millionths = Decimal(6)
 pub type Score = Millionths where it >= 0
 pub type Share = Millionths where 0 < it <= 1

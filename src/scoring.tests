@@ -75,15 +75,15 @@ test "trees that are placed alike in a plantation tie" {
 data EdgeTotals { truth: F64 = 0.0, before: F64 = 0.0, after: F64 = 0.0 }
 
 // Cuts a plot from a larger forest, whose map shows how crowded the plot's edge trees really are.
-fn EdgeTotals.add_plot(edit self, forest: [Tree], low: Int, high: Int) {
+fn EdgeTotals.add_plot(edit self, forest: [Tree], low: Int, high: Int, radius: Radius = 6000) {
   var places = List<Int>()
   for place, tree in forest {
     if low <= tree.position.x <= high and low <= tree.position.y <= high { places.push(place) }
   }
 
-  true_scores = OldModule.score_all(forest, 6000)
+  true_scores = OldModule.score_all(forest, radius)
   census = census_of(places.map(place => forest[place]))
-  for standing in Ranking.of(census, square_plot(low, high)).standings {
+  for standing in Ranking.of(census, Method { ..square_plot(low, high), radius }).standings {
     if standing.scores.share == 1 { continue }
     @truth += true_scores[places[standing.index]].score
     @before += F64(standing.scores.before)
@@ -101,7 +101,7 @@ test "among randomly scattered trees, the correction is right on average" {
   expect 0.99 < totals.after / totals.truth < 1.01
 }
 
-// The next two tests keep the README's figures true, for forests where the correction is biased.
+// The next three tests keep the README's figures true, for forests where the correction is biased.
 fn EdgeTotals.percent_errors(self) -> (F64, F64) {
   ((100.0 * (@before / @truth - 1.0)).round(), (100.0 * (@after / @truth - 1.0)).round())
 }
@@ -124,6 +124,37 @@ test "in a plantation, the correction's error depends on where the border falls"
   along_rows.add_plot(forest, 6000, 66_000)
   expect between_rows.percent_errors() == (-21.0, -7.0)
   expect along_rows.percent_errors() == (-21.0, 23.0)
+}
+
+// Stems within 0.1 m add less than 1 / distance, so the ground there gets too much of the weight.
+test "at a radius of half a meter, the correction falls short even among scattered trees" {
+  var totals = EdgeTotals {}
+  for seed in 0..60 {
+    totals.add_plot(scattered(1000, 4000, u64(seed)), 500, 3500, 500)
+  }
+
+  expect totals.percent_errors() == (-20.0, -3.0)
+}
+
+// The true sum is 0.9296875, and the order of the adding decides which way it's rounded.
+test "the order of the rows can split a tie, as it does in the old module" {
+  forest = [
+    living(0, 0, 25.6),
+    living(2000, 0, 11.5),
+    living(0, 2000, 15.2),
+    living(-2000, 0, 20.9),
+    living(20_000, 0, 25.6),
+    living(18_000, 0, 20.9),
+    living(20_000, 2000, 15.2),
+    living(22_000, 0, 11.5),
+  ]
+  old_results = OldModule.score_all(forest, 2000)
+  expect old_results[0].score > old_results[4].score
+
+  ranking = Ranking.of(census_of(forest), Method { radius: 2000, ground: none })
+  expect ranking.standings[0].scores.before == 0.929688
+  expect ranking.standings[4].scores.before == 0.929687
+  expect ranking.old_ranks[0] + 1 == ranking.old_ranks[4]
 }
 
 test "the contributions add up to the scores, apart from rounding" (plantings: List<Planting>) {
