@@ -8,6 +8,9 @@
 5. **Are the forest's stems clumped, or planted in rows?** The correction takes a tree's unmapped ground to crowd it as much as its mapped ground does. Clumps and rows break that, and the new scores can then be further from the truth than the old ones. README.md has the figures. The program doesn't detect such a forest, and corrects it like any other.
 6. **Will a radius of a meter or less be used, as for seedlings?** The mapped share ignores the pair score's floor of 0.1 m, which leaves edge trees' new scores about 3% too low at 0.5 m. Allowing for the floor would cure that, and slightly change every corrected score.
 7. **Should scores a millionth apart tie?** Two trees with the same neighborhood can get such scores, and so different ranks, when their sum is halfway between two millionths and their rows are in different orders. The old module's sums differ in the same way, and rule 1 keeps them.
+8. **Was a tree still standing in a census that has no row for it?** It's left out of that census, even if it's alive before and after, so its neighbors look less crowded, with no warning. It could be refused or reported instead.
+9. **Are tags such as 007 and 7, or A1 and a1, the same tree?** They're taken to be two. If a spreadsheet dropped the zeros from some rows, a repeated or revived tree isn't noticed, and competes.
+10. **Will the CSV reports be opened in a spreadsheet?** They're written for R or Python, so a spreadsheet would run a tag such as =1+1 as a formula. Escaping it would change the tag for other programs.
 
 ## Rules that must always hold
 1. With the edge correction off, each tree has exactly the neighbors and the score that the old module gives it.
@@ -24,12 +27,13 @@
 - A tree that gets no correction can still change rank, when edge trees pass it.
 - Lengths have at most 3 decimals, and finer ones are refused, not rounded. Coordinates are within 100,000 km of 0, the radius is at most 1,000 km, and a diameter is above 0 and at most 10,000 cm.
 - Columns may be in any order and any case, and other columns are ignored. A file in which any two columns have the same name, such as x and X, is refused, but several may have no name.
-- Spaces and tabs around a cell are dropped. Around a tag or a column's name, so is any other whitespace, such as a no-break space or a line break. Tags are then compared exactly, so 7 and 007 are two trees.
+- Spaces and tabs around a cell are dropped. Around a tag or a column's name, so is any other whitespace, such as a no-break space or a line break. Tags are then compared exactly.
 - A quoted cell may span lines, but is refused if it also has as many commas as a row. That is how two stray quotes, such as ditto marks, look when they hide the rows between them.
 - A dead tree needs a position, but its dbh isn't read. It has no score, no rank and no row in the reports.
-- A tree with no row in a census takes no part in it. A tree's position may differ between censuses.
+- A tree's position may differ between censuses.
 - With the correction on, a living tree has to be on mapped ground or its border. Gaps have to be inside the plot, and may touch but not overlap. With it off, the plot and the gaps aren't used.
 - A tree whose mapped share rounds to 0, or whose score is above about 9 million million, is refused.
 - Any refusal stops the whole run before anything is printed.
 - Censuses are listed from earliest to latest, and trees in the order of the file, except that `moves` goes by old rank. A tree's neighbors are listed from the largest contribution down.
-- Tags are written to the CSV reports just as they were read, with no protection against a spreadsheet's formulas.
+- If `--radius`, `--plot` or `--top` is given twice, the last one counts.
+- The file has to be UTF-8, with commas between its cells.

@@ -57,7 +57,7 @@ Four censuses of 250,000 trees on 50 hectares, at a radius of 6 m, take about 15
 The proofs start from the rows and options once they've been read, and end at the figures that are handed to the reports.
 
 - **The inventory** is refused exactly if a tag is twice in one census, or a tree is alive after a census that found it dead. Otherwise each census is there once, earliest first, with all of its rows and no others.
-- **Gaps** are accepted exactly if they're inside the plot and don't overlap. So subtracting them one by one leaves just the mapped ground.
+- **Gaps.** With the correction on, they're accepted exactly if they're inside the plot and don't overlap. So subtracting them one by one leaves just the mapped ground.
 - **Neighbors.** A living tree's neighbors are exactly the other living trees within the radius, each once, and its count of neighbors is their number. So no tree competes with itself, or with one that is dead in that census.
 - **The old score** is the sum of what the C code answered for that tree and just those neighbors, added in the order of the file and rounded.
 - **The new score** is the old one divided by the mapped share at that tree's position, to the nearest millionth. No score is ever lowered. A tree whose whole neighborhood is mapped keeps its old score, as does every tree when the correction is off. For any other tree, the size of the share is only tested, even that it's below 1.
@@ -65,13 +65,15 @@ The proofs start from the rows and options once they've been read, and end at th
 - **Ranks.** Every living tree of a census is ranked. Its rank is one more than the number of higher scores, so equal scores tie.
 - **`neighbors`** gets each of a tree's neighbors once, from the largest contribution down. Each has the C code's score for that very pair, and that score divided by the tree's share.
 - **`moves`** picks every tree whose rank changes, within `--top` if it's given, and no other. It picks each once, in the order of the old ranks.
-- **`verify`** compares every tree of a census with the old loop's answer, and picks just those whose neighbors or score differ.
+- **`verify`** compares every tree of a census with the old loop's answer, at the radius that was given, and picks just those whose neighbors or score differ.
 
 ## What's only tested
 - The C code. That its loop has the same neighbors as the grid, and the same scores to the last bit, is tested on generated forests, and `verify` checks it on yours.
 - The mapped share of a tree near unmapped ground. It's compared with measuring rays across generated plots with gaps, and the table above comes from tests. A single tree's new score is still an estimate.
 - What the proofs take as given: that mapped ground is the plot less its gaps, and that a tree with no neighbors has a sum that rounds to 0.
-- Reading the file and the options, and printing the reports, which includes the distances and the changes in rank. On generated inventories, `scores`, `neighbors` and the rows of `moves` are compared with a plain model.
+- Reading the file and the options. That includes finding every row, and telling which tags are the same tree.
+- Handing each report its census and `--top`, and printing it, which includes the distances and the changes in rank. On generated inventories, `scores`, `neighbors` and `moves` are compared with a plain model.
+- That `verify` goes through every census, and exits with 1 for a difference.
 
 All the test data is synthetic.
 
