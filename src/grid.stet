@@ -1,7 +1,7 @@
 // Finds each tree's neighbors without looking at every pair.
 part proofs/grid
 
-import ./trees { Coordinate, Point, Radius, Tree }
+import ./trees { Coordinate, Point, Radius, Tree, is_in_reach }
 
 // The old module's rule for whether `other` is a neighbor of `focal`.
 pub spec fn competes(trees: [Tree], radius: Int, focal: Int, other: Int) -> Bool {
@@ -57,15 +57,6 @@ pub fn Grid.new(take trees: List<Tree>, radius: Radius) -> Grid {
   }
 
   Grid { trees, radius, cells }
-}
-
-fn is_in_reach(from: Point, to: Point, radius: Radius) -> Bool {
-  claim result
-    == ((to.x - from.x) * (to.x - from.x) + (to.y - from.y) * (to.y - from.y) <= radius * radius)
-
-  dx = to.x - from.x
-  dy = to.y - from.y
-  dx.abs() <= radius and dy.abs() <= radius and dx * dx + dy * dy <= radius * radius
 }
 
 // Returns the indexes of a tree's neighbors in rising order. The old module adds them in that

@@ -1,5 +1,8 @@
 // Combines the stems that share a tag in one census into one tree.
-import ./trees { Centimeters, Diameter, Point, Status }
+import ./trees { Centimeters, Diameter, Point, Status, Tree, is_in_reach }
+
+// How far a living stem may be from where its tree stands, in millimeters.
+const max_spread = 5000
 
 // One row of an inventory. If the file has a row for each tree, its stems have no labels.
 pub data Stem { line: Int, tag: Text, label: Text?, census: Int, position: Point?, status: Status }
@@ -50,4 +53,94 @@ fn status_of(stems: [Stem]) -> Status? {
   root = squares.isqrt()
   nearest = if squares - root * root > root { root + 1 } else { root }
   :alive(try Diameter.of(Centimeters.units(nearest)))
+}
+
+// Whether a tree would sooner stand at `stem`, which is at `here`, than at `other`, at `there`.
+spec fn is_preferred(stem: Stem, here: Point, other: Stem, there: Point) -> Bool {
+  comes_first = here.x < there.x or (here.x == there.x and here.y <= there.y)
+  match (stem.status, other.status) {
+    (:alive(own), :alive(others)) => own > others or (own == others and comes_first)
+    (:alive(_), :dead) => true
+    (:dead, :alive(_)) => false
+    (:dead, :dead) => comes_first
+  }
+}
+
+spec fn stands_at(here: Point, stems: [Stem]) -> Bool {
+  any stem in stems {
+    stem.position == here and every other in stems {
+      if other.position is some(there) { is_preferred(stem, here, other, there) }
+    }
+  }
+}
+
+// A stem that has a position, and so could give its tree one.
+data Site { line: Int, thickness: Int, position: Point }
+
+// Returns none if no stem has a position.
+fn site_of(stems: [Stem]) -> Site? {
+  claim (result is none) == every stem in stems { stem.position is none }
+  claim if result is some(site) { stands_at(site.position, stems) }
+
+  sites = stems.filter_map(stem => Site {
+    line: stem.line,
+    thickness: stem.thickness(),
+    position: try stem.position,
+  })
+
+  sites.min_by(site => (-site.thickness, site.position.x, site.position.y))
+}
+
+// Whether this stem is alive, and more than 5 m from `here`.
+spec fn Stem.strays_from(self, here: Point) -> Bool {
+  there = @position else return false
+  (dx, dy) = (there.x - here.x, there.y - here.y)
+  @status != :dead and dx * dx + dy * dy > 5000 * 5000
+}
+
+pub data BadTree { line: Int, flaw: Flaw }
+pub type Flaw = too_thick | no_position | stray_stem(site_line: Int)
+
+pub fn BadTree.message(self) -> Text {
+  reason = match @flaw {
+    :too_thick => "this tree's living stems combine to a dbh above 10000"
+    :no_position => "none of this tree's stems has a position in this census"
+    :stray_stem(line) =>
+      "this living stem is more than 5 m from where its tree stands, on line {line}"
+  }
+
+  "line {@line}: {reason}"
+}
+
+pub spec fn is_tree_of(tree: Tree, stems: [Stem]) -> Bool {
+  is_status_of(tree.status, stems)
+    and stands_at(tree.position, stems)
+    and every stem in stems { not stem.strays_from(tree.position) }
+}
+
+// Whether these stems can't be one tree, and `line` is the one to blame.
+pub spec fn is_flawed(stems: [Stem], line: Int) -> Bool {
+  is_unplaced = every stem in stems { stem.position is none }
+  (stems.first() is some(first) and first.line == line and (is_too_thick(stems) or is_unplaced))
+    or any here: Point {
+      stands_at(here, stems) and any stem in stems { stem.line == line and stem.strays_from(here) }
+    }
+}
+
+// The stems are in the order of the file.
+pub fn tree_of(stems: [Stem]) -> Tree {
+  require stems.size > 0
+  claim if succeeds { is_tree_of(result, stems) }
+  claim if fails BadTree { line, .. } { is_flawed(stems, line) }
+
+  status = status_of(stems) else fail BadTree { line: stems[0].line, flaw: :too_thick }
+  site = site_of(stems) else fail BadTree { line: stems[0].line, flaw: :no_position }
+  for stem in stems {
+    position = stem.position else continue
+    if stem.is_alive() and not is_in_reach(site.position, position, max_spread) {
+      fail BadTree { line: stem.line, flaw: :stray_stem(site.line) }
+    }
+  }
+
+  Tree { position: site.position, status }
 }

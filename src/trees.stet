@@ -25,6 +25,15 @@ pub fn Point.meters_to(self, other: Point) -> F64 {
   F64(other.x - @x).hypot(F64(other.y - @y)) / 1000.0
 }
 
+pub fn is_in_reach(from: Point, to: Point, radius: Radius) -> Bool {
+  claim result
+    == ((to.x - from.x) * (to.x - from.x) + (to.y - from.y) * (to.y - from.y) <= radius * radius)
+
+  dx = to.x - from.x
+  dy = to.y - from.y
+  dx.abs() <= radius and dy.abs() <= radius and dx * dx + dy * dy <= radius * radius
+}
+
 pub type Status = alive(Diameter) | dead
 
 // A tree as one census found it.
