@@ -1,32 +1,38 @@
-// Reads a forest's inventory: a CSV file with one row for each tree in each census.
+// Reads a forest's inventory: a CSV file with one row for each tree, or stem, in each census.
 import csv
 import unicode
+import ./stems { Stem, tree_of }
 import ./trees { Centimeters, Diameter, Point, Status, Tree, parse_coordinate }
 
-pub data Record { line: Int, tag: Text, census: Int, tree: Tree }
+// A tree in one census. `line` is that of its first row there.
+pub data Record { line: Int, tag: Text, census: Int, tree: Tree, living_stems: Int }
 
-// The records are in the order of the file.
+// The records are in the order of their first rows.
 pub data Census { number: Int, records: List<Record> }
 
 pub data MissingColumn { name: Text }
+pub data ColumnInUse { name: Text }
 pub data BadRecord { line: Int, problem: Problem }
 
 pub type Problem =
   | hidden_rows
   | no_tag
   | bad_position
+  | half_position
   | bad_diameter
   | repeated_tag(earlier_line: Int)
   | already_dead(death_line: Int)
 
-pub fn BadRecord.message(self) -> Text {
+pub fn BadRecord.message(self, has_stems: Bool) -> Text {
+  (noun, name) = if has_stems { ("stem", "stem") } else { ("tree", "tag") }
   reason = match @problem {
     :hidden_rows => "a quoted cell seems to hold the rows below it (remove the stray quote, or the cell's line breaks)"
     :no_tag => "the tag is empty"
     :bad_position => "x and y must be within 100000000 of 0, with at most 3 decimals"
-    :bad_diameter => "a living tree needs a dbh above 0 and up to 10000, with at most 3 decimals"
-    :repeated_tag(line) => "this tag is already in this census, on line {line}"
-    :already_dead(line) => "this tree is alive, but was dead in an earlier census, on line {line}"
+    :half_position => "a stem needs both x and y, or neither"
+    :bad_diameter => "a living {noun} needs a dbh above 0 and up to 10000, with at most 3 decimals"
+    :repeated_tag(line) => "this {name} is already in this census, on line {line}"
+    :already_dead(line) => "this {noun} is alive, but was dead in an earlier census, on line {line}"
   }
 
   "line {@line}: {reason}"
@@ -42,7 +48,9 @@ Row is csv.Csv
 
 fn parse_diameter(text: Str) -> Diameter? { Diameter.of(try Centimeters.read(text)) }
 
-fn Row.record(self, line: Int) -> Record {
+fn is_missing(cell: Str) -> Bool { cell == "" or cell == "NA" }
+
+fn Row.stem(self, line: Int, take label: Text?) -> Stem {
   // csv only trims spaces and tabs, and a no-break space would make this the tag of another tree.
   tag = unicode.trim(@tag)
   if tag.is_empty() { fail BadRecord { line, problem: :no_tag } }
@@ -51,9 +59,15 @@ fn Row.record(self, line: Int) -> Record {
     :dead => :dead
   }
 
+  // Crews often map only one of a tree's stems.
+  if label is not none and (is_missing(@x) or is_missing(@y)) {
+    if is_missing(@x) != is_missing(@y) { fail BadRecord { line, problem: :half_position } }
+    return Stem { line, tag, label, census: @census, position: none, status }
+  }
+
   x = parse_coordinate(@x) else fail BadRecord { line, problem: :bad_position }
   y = parse_coordinate(@y) else fail BadRecord { line, problem: :bad_position }
-  Record { line, tag, census: @census, tree: Tree { position: Point { x, y }, status } }
+  Stem { line, tag, label, census: @census, position: Point { x, y }, status }
 }
 
 // Two stray quotes in a column, such as ditto marks, make one cell of the rows between them. Unlike
@@ -64,97 +78,148 @@ fn refuse_hidden_rows(cells: [Text], line: Int) {
   }
 }
 
-fn read_records(text: Str) -> List<Record> {
-  var reader = csv.named_reader(text, ','), records = List<Record>()
+fn column_name(heading: Str) -> Text { unicode.trim(heading).lower_ascii() }
+
+fn find_labels(names: [Text], stem_column: Str) -> Int {
+  name = column_name(stem_column)
+  if csv.column_names<Row>().has(name) { fail ColumnInUse { name } }
+
+  // A blank would match a column with no name, such as R's row numbers, which hide every repeat.
+  if name.is_empty() { fail MissingColumn { name: "\"\"" } }
+  names.find(name) else fail MissingColumn { name }
+}
+
+fn read_stems(text: Str, stem_column: Text?) -> List<Stem> {
+  var reader = csv.named_reader(text, ','), stems = List<Stem>()
   refuse_hidden_rows(reader.names, reader.line)
-  reader.rename_columns(name => unicode.trim(name).lower_ascii())
+  reader.rename_columns(column_name)
   for column in csv.column_names<Row>() {
     if not reader.names.has(column) { fail MissingColumn { name: column } }
   }
 
+  labels_at = stem_column.map(column => find_labels(reader.names, column))
   while reader.next() {
     refuse_hidden_rows(reader.row, reader.line)
 
     // A spreadsheet saves an empty row as commas.
     if reader.row.all(cell => cell.is_blank()) { continue }
     row = reader.decode<Row>(csv.RecordOptions { trim_cells: true })
-    records.push(row.record(reader.line))
+    label: Text? = if labels_at is some(at) { unicode.trim(reader.row[at]) } else { none }
+    stems.push(row.stem(reader.line, label))
+  }
+
+  stems
+}
+
+// Two rows for one stem would count it twice.
+fn refuse_repeats(stems: [Stem]) {
+  claim succeeds == has_no_repeats(stems)
+
+  var seen = Map<(Text, Text?, Int), Int>()
+  for at, stem in stems {
+    invariant every key, index in seen {
+      0 <= index < at and key == (stems[index].tag, stems[index].label, stems[index].census)
+    }
+
+    if seen.get((stem.tag, stem.label, stem.census)) is some(earlier) {
+      fail BadRecord { line: stem.line, problem: :repeated_tag(stems[earlier].line) }
+    }
+
+    seen[(stem.tag, stem.label, stem.census)] = at
+  }
+}
+
+// A stem that comes back to life would compete after its death.
+fn refuse_revivals(stems: [Stem]) {
+  claim succeeds == has_no_revivals(stems)
+
+  var first_deaths = Map<(Text, Text?), Int>()
+  for at, stem in stems {
+    invariant every key, index in first_deaths {
+      0 <= index < at
+        and key == (stems[index].tag, stems[index].label)
+        and not stems[index].is_alive()
+    }
+
+    invariant every done in stems[..at] {
+      if not done.is_alive() {
+        first_deaths.get((done.tag, done.label)) is some(first)
+          and stems[first].census <= done.census
+      }
+    }
+
+    if stem.is_alive() { continue }
+    if first_deaths.get((stem.tag, stem.label)) is some(death)
+        and stems[death].census <= stem.census {
+      continue
+    }
+
+    first_deaths[(stem.tag, stem.label)] = at
+  }
+
+  for stem in stems {
+    death = first_deaths.get((stem.tag, stem.label)) else continue
+    if stem.is_alive() and stems[death].census < stem.census {
+      fail BadRecord { line: stem.line, problem: :already_dead(stems[death].line) }
+    }
+  }
+}
+
+spec fn has_no_repeats(stems: [Stem]) -> Bool {
+  every a in 0..stems.size {
+    every b in 0..a {
+      stems[a].tag != stems[b].tag
+        or stems[a].label != stems[b].label
+        or stems[a].census != stems[b].census
+    }
+  }
+}
+
+spec fn has_no_revivals(stems: [Stem]) -> Bool {
+  every earlier in stems {
+    every later in stems {
+      if earlier.tag == later.tag
+          and earlier.label == later.label
+          and earlier.census < later.census
+          and earlier.status == :dead {
+        later.status == :dead
+      }
+    }
+  }
+}
+
+fn record_of(stems: [Stem]) -> Record {
+  require stems.size > 0
+
+  Stem { line, tag, census, .. } = stems[0]
+  Record {
+    line,
+    tag,
+    census,
+    tree: tree_of(stems),
+    living_stems: stems.count(stem => stem.is_alive()),
+  }
+}
+
+fn combine(stems: [Stem]) -> List<Record> {
+  var records = List<Record>()
+  for _, members in take stems.group_by(stem => (stem.tag, stem.census)) {
+    records.push(record_of(members))
   }
 
   records
 }
 
-// Two rows for one tree would make it its own neighbor.
-fn refuse_repeats(records: [Record]) {
-  claim succeeds == has_no_repeats(records)
+fn read_records(text: Str, stem_column: Text?) -> List<Record> {
+  stems = read_stems(text, stem_column)
+  refuse_repeats(stems)
+  refuse_revivals(stems)
 
-  var seen = Map<(Text, Int), Int>()
-  for at, record in records {
-    invariant every key, index in seen {
-      0 <= index < at and key == (records[index].tag, records[index].census)
-    }
-
-    if seen.get((record.tag, record.census)) is some(earlier) {
-      fail BadRecord { line: record.line, problem: :repeated_tag(records[earlier].line) }
-    }
-
-    seen[(record.tag, record.census)] = at
-  }
+  // With no labels, each row is a whole tree, and grouping them would only cost time and memory.
+  if stem_column is none { stems.map(stem => record_of([stem])) } else { combine(stems) }
 }
 
-// A tree that comes back to life would compete after its death.
-fn refuse_revivals(records: [Record]) {
-  claim succeeds == has_no_revivals(records)
-
-  var first_deaths = Map<Text, Int>()
-  for at, record in records {
-    invariant every tag, index in first_deaths {
-      0 <= index < at and records[index].tag == tag and not records[index].tree.is_alive()
-    }
-
-    invariant every done in records[..at] {
-      if not done.tree.is_alive() {
-        first_deaths.get(done.tag) is some(first) and records[first].census <= done.census
-      }
-    }
-
-    if record.tree.is_alive() { continue }
-    if first_deaths.get(record.tag) is some(death) and records[death].census <= record.census {
-      continue
-    }
-
-    first_deaths[record.tag] = at
-  }
-
-  for record in records {
-    death = first_deaths.get(record.tag) else continue
-    if record.tree.is_alive() and records[death].census < record.census {
-      fail BadRecord { line: record.line, problem: :already_dead(records[death].line) }
-    }
-  }
-}
-
-spec fn has_no_repeats(records: [Record]) -> Bool {
-  every a in 0..records.size {
-    every b in 0..a {
-      records[a].tag != records[b].tag or records[a].census != records[b].census
-    }
-  }
-}
-
-spec fn has_no_revivals(records: [Record]) -> Bool {
-  every earlier in records {
-    every later in records {
-      if earlier.tag == later.tag
-          and earlier.census < later.census
-          and earlier.tree.status == :dead {
-        later.tree.status == :dead
-      }
-    }
-  }
-}
-
-// Each census that has a row is listed once, earliest first, with just its own rows.
+// Each census that has a tree is listed once, earliest first, with just its own trees.
 spec fn are_censuses_of(censuses: [Census], records: [Record]) -> Bool {
   (every census in censuses {
     census.records == records.filter(record => record.census == census.number)
@@ -169,11 +234,7 @@ spec fn are_censuses_of(censuses: [Census], records: [Record]) -> Bool {
 }
 
 fn into_censuses(records: [Record]) -> List<Census> {
-  claim succeeds == (has_no_repeats(records) and has_no_revivals(records))
-  claim if succeeds { are_censuses_of(result, records) }
-
-  refuse_repeats(records)
-  refuse_revivals(records)
+  claim are_censuses_of(result, records)
 
   var censuses = List<Census>()
   for number, members in take records.group_by(record => record.census) {
@@ -184,21 +245,26 @@ fn into_censuses(records: [Record]) -> List<Census> {
   censuses
 }
 
-// Returns the censuses from earliest to latest.
-pub fn read(text: Str) -> List<Census> {
-  claim if read_records(text) returns records {
-    succeeds == (has_no_repeats(records) and has_no_revivals(records))
-      and if succeeds { are_censuses_of(result, records) } else { true }
+// Returns the censuses from earliest to latest. With no `stem_column`, each row is a whole tree.
+pub fn read(text: Str, stem_column: Text? = none) -> List<Census> {
+  claim if read_stems(text, stem_column) returns stems {
+    if succeeds or stem_column is none {
+      succeeds == (has_no_repeats(stems) and has_no_revivals(stems))
+    }
   }
 
-  // A tree that one census found dead is never alive in a later one, where it would compete.
-  claim if succeeds {
+  claim if read_records(text, stem_column) returns records {
+    succeeds and are_censuses_of(result, records)
+  }
+
+  // Without stems, a tree that one census found dead is never alive in a later one.
+  claim if succeeds and stem_column is none {
     every later in 0..result.size {
       every earlier in 0..later { stay_dead(result[earlier], result[later]) }
     }
   }
 
-  into_censuses(read_records(text))
+  into_censuses(read_records(text, stem_column))
 }
 
 spec fn stay_dead(earlier: Census, later: Census) -> Bool {

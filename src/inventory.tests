@@ -1,19 +1,17 @@
-import ./samples { dead, living }
+import ./samples { dead, living, one_stem }
+import ./stems { BadTree }
 
 const header = "tag,census,x,y,dbh,status\n"
 
 test "rows are grouped into censuses, earliest first" {
   rows = "b,2015,1.5,-2,30.1,alive\na,2010,0,0.001,8,alive\na,2015,0,0.001,NA,dead\n"
   expect read(header + rows) == [
-    Census {
-      number: 2010,
-      records: [Record { line: 3, tag: "a", census: 2010, tree: living(0, 1, 8) }],
-    },
+    Census { number: 2010, records: [one_stem(3, "a", 2010, living(0, 1, 8))] },
     Census {
       number: 2015,
       records: [
-        Record { line: 2, tag: "b", census: 2015, tree: living(1500, -2000, 30.1) },
-        Record { line: 4, tag: "a", census: 2015, tree: dead(0, 1) },
+        one_stem(2, "b", 2015, living(1500, -2000, 30.1)),
+        one_stem(4, "a", 2015, dead(0, 1)),
       ],
     },
   ]
@@ -23,8 +21,7 @@ test "rows are grouped into censuses, earliest first" {
 test "a spreadsheet's export is read, whatever its other columns" {
   text =
     "\u{feff}Status,Species, DBH,Y,X,Census,Tag\r\nalive,\"oak, red\", 12 ,2,1,1, 007\r\n,,,,,,\r\n"
-  expect read(text)[0].records
-    == [Record { line: 2, tag: "007", census: 1, tree: living(1000, 2000, 12) }]
+  expect read(text)[0].records == [one_stem(2, "007", 1, living(1000, 2000, 12))]
 }
 
 test "a missing column is refused, even with no rows" {
@@ -106,7 +103,7 @@ test "every row is read into its census, unless two rows contradict each other" 
       dead(line * 1000, -500)
     }
 
-    records.push(Record { line, tag: next.tag.name, census: next.census, tree })
+    records.push(one_stem(line, next.tag.name, next.census, tree))
   }
 
   expected = [-1, 0, 1, 2]
@@ -160,4 +157,91 @@ test "whatever the notes hold, every tree is read or the file is refused" (
 
   tags = censuses.flat_map(census => census.records.map(record => record.tag))
   expect tags == List.filled_by(rows.size, at => "{at}")
+}
+
+const stem_header = "tag,stem,census,x,y,dbh,status\n"
+
+fn read_with_stems(rows: [Str]) -> List<Census> { read(stem_header + rows.join("\n"), "stem") }
+
+test "the rows with one tag in one census are one tree, in the place of the first" {
+  censuses = read_with_stems([
+    "b,1,1,9,9,60,dead",
+    "a,1,1,4,0,40,alive",
+    "b,2,2,1,1,13,alive",
+    "b,2,1,1,2,12,alive",
+    "b,,1,NA,,16,alive",
+  ])
+  expect censuses.map(census => census.records) == [
+    [
+      Record { line: 2, tag: "b", census: 1, tree: living(1000, 2000, 20), living_stems: 2 },
+      one_stem(3, "a", 1, living(4000, 0, 40)),
+    ],
+    [one_stem(4, "b", 2, living(1000, 1000, 13))],
+  ]
+}
+
+test "the labels' column is matched like any other, and can't be one that's already read" {
+  expect read("\u{a0}StemTag,{header}1,a,1,0,0,5,alive", " STEMTAG\u{a0}").size == 1
+  expect read(header, "Stem") fails MissingColumn { name: "stem" }
+  expect read(",{header}", each("", " ")) fails MissingColumn { .. }
+  expect read(stem_header, each("tag", "Census", " x", "Y", "dbh", "status")) fails ColumnInUse {
+    ..,
+  }
+}
+
+test "labels are trimmed and then compared exactly, within their tree" {
+  (first, second) = each(("1", "\u{a0}1 "), ("", "\"\n\""))
+  rows = ["a,{first},1,0,0,5,alive", "b,{first},1,0,0,5,alive", "a,{second},1,0,0,,dead"]
+  expect read_with_stems(rows.map(row => row[..])) fails BadRecord {
+    line: 4,
+    problem: :repeated_tag(2),
+  }
+
+  distinct = ["7", "007", "a", "A", "", "NA"].map(label => "a,{label},1,0,0,5,alive\n")
+  expect read(stem_header + distinct.join(""), "stem")[0].records[0].living_stems == 6
+}
+
+test "a dead stem can't come back, but its tree can resprout under a new label" {
+  expect read_with_stems([
+    "a,1,3,0,0,5,alive", "a,2,1,0,0,5,alive", "a,1,1,0,0,,dead",
+  ]) fails BadRecord { line: 2, problem: :already_dead(4) }
+
+  censuses = read_with_stems(["a,1,1,0,0,,dead", "a,1,2,0,0,,dead", "a,2,2,,,5,alive"])
+  expect censuses.map(census => census.records[0].tree) == [dead(0, 0), living(0, 0, 5)]
+}
+
+test "a stem has both x and y or neither, and only a stem may have neither" {
+  status = each("alive", "dead")
+  for position in ["1,", "NA,1"] {
+    expect read_with_stems(["a,1,1,0,0,5,alive", "a,2,1,{position},5,{status}"]) fails BadRecord {
+      line: 3,
+      problem: :half_position,
+    }
+  }
+
+  expect read_with_stems(["a,1,1,na,na,5,{status}"]) fails BadRecord {
+    line: 2,
+    problem: :bad_position,
+  }
+
+  expect read(header + "a,1,NA,NA,5,{status}") fails BadRecord { line: 2, problem: :bad_position }
+}
+
+test "a tree can't borrow its position from another census" {
+  expect read_with_stems(["a,1,1,0,0,5,alive", "a,1,2,,,,dead"]) fails BadTree {
+    line: 3,
+    flaw: :no_position,
+  }
+}
+
+test "a file that's accepted without labels has the same trees with any" (
+  sightings: List<(Sighting, Tag?)>,
+) {
+  var text: Text = stem_header
+  for at, (next, label) in sightings {
+    row = "{next.tag.name},{label?.name else ""},{next.census},{at * 9},0,{at + 1}.001,{next.status.name}\n"
+    expected = read(text + row) catch _ { continue }
+    text.add(row)
+    expect read(text, "stem") == expected
+  }
 }

@@ -6,11 +6,12 @@ import cli
 import csv
 import io
 import system
-import ./inventory { BadRecord, Census, MissingColumn }
+import ./inventory { BadRecord, Census, ColumnInUse, MissingColumn }
 import ./moves
 import ./options { MethodOptions, RadiusInMeters }
 import ./reports { Scored }
 import ./scoring { Method, Ranking, contributions, grid_of }
+import ./stems { BadTree }
 import ./trees { Radius }
 import ./verify
 
@@ -46,7 +47,10 @@ fn read_censuses(file: cli.File) -> List<Census> {
       csv.ParseError(problem) => "{problem}"
       csv.RecordError(problem) => "{problem}"
       MissingColumn(column) => "there's no column named {column.name}"
-      BadRecord(problem) => problem.message()
+      ColumnInUse(column) =>
+        "the column {column.name} is already read, and can't hold stems' labels"
+      BadRecord(problem) => problem.message(has_stems: false)
+      BadTree(problem) => problem.message()
     }
 
     fail BadInput { message: "{file}: {reason}" }

@@ -33,14 +33,12 @@ pub fn scattered(count: Int, side: Int, seed: u64) -> List<Tree> {
   })
 }
 
+pub fn one_stem(line: Int, tag: Str, census: Int, tree: Tree) -> Record {
+  Record { line, tag, census, tree, living_stems: Int(tree.is_alive()) }
+}
+
 // Tags each tree by its index, as if the trees were on the lines after a header.
 pub fn census_of(forest: [Tree]) -> Census {
-  records = List.filled_by(forest.size, at => Record {
-    line: at + 2,
-    tag: "{at}",
-    census: 1,
-    tree: forest[at],
-  })
-
+  records = List.filled_by(forest.size, at => one_stem(at + 2, "{at}", 1, forest[at]))
   Census { number: 1, records }
 }
