@@ -18,10 +18,18 @@ import ./verify
 // Scores how crowded each tree is, with a correction for plot edges. FILE is a CSV file with the
 // columns tag, census, x, y, dbh and status.
 type Command =
-  | scores(file: cli.File, MethodOptions)  // list each tree's old and new score and rank
-  | neighbors(file: cli.File, MethodOptions)  // list what each neighbor adds to each tree's scores
-  | moves(file: cli.File, MethodOptions, MoveOptions)  // show which old ranks would move
-  | verify(file: cli.File, VerifyOptions)  // check the grid against the old module's slow loop
+  // list each tree's old and new score and rank
+  | scores(file: cli.File, MethodOptions, FileOptions)
+  // list what each neighbor adds to each tree's scores
+  | neighbors(file: cli.File, MethodOptions, FileOptions)
+  // show which old ranks would move
+  | moves(file: cli.File, MethodOptions, MoveOptions, FileOptions)
+  // check the grid against the old module's slow loop
+  | verify(file: cli.File, VerifyOptions, FileOptions)
+
+data FileOptions {
+  stems: Text?,  // each row is a stem, labeled in this column, and rows with one tag are one tree
+}
 
 data MoveOptions {
   top: Places?,  // only trees that are in the first N places, before or after
@@ -34,22 +42,23 @@ data VerifyOptions {
 }
 
 Command is cli.Cli
+FileOptions is cli.Cli { stems as "--stems COLUMN" }
 VerifyOptions is cli.Cli { radius as "--radius METERS" }
 MoveOptions is cli.Cli { top as "--top N" }
 
 type BadInput { message: Text }
 type Disagreement {}
 
-fn read_censuses(file: cli.File) -> List<Census> {
+fn read_censuses(file: cli.File, stem_column: Text?) -> List<Census> {
   text = io.read_text(file.path()) catch e { fail BadInput { message: "{e}" } }
-  inventory.read(text) catch e {
+  inventory.read(text, stem_column) catch e {
     reason = match e {
       csv.ParseError(problem) => "{problem}"
       csv.RecordError(problem) => "{problem}"
       MissingColumn(column) => "there's no column named {column.name}"
       ColumnInUse(column) =>
         "the column {column.name} is already read, and can't hold stems' labels"
-      BadRecord(problem) => problem.message(has_stems: false)
+      BadRecord(problem) => problem.message(has_stems: stem_column is not none)
       BadTree(problem) => problem.message()
     }
 
@@ -61,10 +70,10 @@ fn method_of(options: MethodOptions) -> Method {
   options.method() catch e { fail BadInput { message: "{e}" } }
 }
 
-fn score_file(file: cli.File, method: Method) -> List<Scored> {
+fn score_file(file: cli.File, stem_column: Text?, method: Method) -> List<Scored> {
   // Every census that was read is kept, in order, beside its own ranking.
   claim if succeeds {
-    any inventory.read(_) returned censuses { result.map(scored => scored.census) == censuses }
+    any inventory.read(_, _) returned censuses { result.map(scored => scored.census) == censuses }
   }
 
   claim if succeeds {
@@ -76,7 +85,7 @@ fn score_file(file: cli.File, method: Method) -> List<Scored> {
   }
 
   var results = List<Scored>()
-  for census in take read_censuses(file) {
+  for census in take read_censuses(file, stem_column) {
     ranking = Ranking.of(census, method) catch e {
       fail BadInput { message: "{file}: line {e.line}: {e.reason.message}" }
     }
@@ -88,9 +97,9 @@ fn score_file(file: cli.File, method: Method) -> List<Scored> {
 }
 
 // Prints each census's verdict as soon as it's known, since the old loop can take minutes.
-fn verify_file(file: cli.File, radius: Radius) {
+fn verify_file(file: cli.File, stem_column: Text?, radius: Radius) {
   var agrees = true
-  for census in read_censuses(file) {
+  for census in read_censuses(file, stem_column) {
     differing = verify.find_differences(grid_of(census, radius))
     if not differing.is_empty() { agrees = false }
     io.write_stdout(verify.describe(census, differing))
@@ -101,12 +110,22 @@ fn verify_file(file: cli.File, radius: Radius) {
 
 spec fn Command.method_options(self) -> MethodOptions? {
   match self {
-    :scores(_, options) | :neighbors(_, options) | :moves(_, options, _) => options
-    :verify(_, _) => none
+    :scores(_, options, _) | :neighbors(_, options, _) | :moves(_, options, _, _) => options
+    :verify(_, _, _) => none
+  }
+}
+
+spec fn Command.stem_column(self) -> Text? {
+  match self {
+    :scores(_, _, rows) | :neighbors(_, _, rows) | :moves(_, _, _, rows) | :verify(_, _, rows) =>
+      rows.stems
   }
 }
 
 fn run(command: Command) {
+  // Every command reads the file as --stems says to.
+  claim before inventory.read(_, stem_column) { stem_column == command.stem_column() }
+
   // Trees are scored with the radius and the ground that the command line gave.
   claim before Ranking.of(_, method) {
     command.method_options() is some(options) and options.asks_for(method)
@@ -118,25 +137,25 @@ fn run(command: Command) {
 
   // The grid and the old loop would agree at any radius, so a wrong one would go unnoticed.
   claim before verify.find_differences(grid) {
-    command is :verify(_, options) and grid.radius == options.radius.units
+    command is :verify(_, options, _) and grid.radius == options.radius.units
   }
 
   match command {
-    :scores(file, options) => {
-      results = score_file(file, method_of(options))
-      io.with_stdout(add => reports.write_scores(results, add))
+    :scores(file, options, rows) => {
+      results = score_file(file, rows.stems, method_of(options))
+      io.with_stdout(add => reports.write_scores(results, rows.stems is not none, add))
     }
-    :neighbors(file, options) => {
+    :neighbors(file, options, rows) => {
       method = method_of(options)
-      results = score_file(file, method)
+      results = score_file(file, rows.stems, method)
       io.with_stdout(add => reports.write_neighbors(results, method.radius, add))
     }
-    :moves(file, options, shown) => {
-      results = score_file(file, method_of(options))
+    :moves(file, options, shown, rows) => {
+      results = score_file(file, rows.stems, method_of(options))
       tables = results.map(result => moves.describe(result.census, result.ranking, shown.top))
       io.with_stdout(add => add(tables.join("\n")))
     }
-    :verify(file, options) => verify_file(file, options.radius.units)
+    :verify(file, options, rows) => verify_file(file, rows.stems, options.radius.units)
   }
 }
 

@@ -1,21 +1,29 @@
 // Writes the results as CSV, for R, Python or a spreadsheet.
 import csv
 import io
-import ./inventory { Census }
+import ./inventory { Census, Record }
 import ./scoring { Ranking, contributions, grid_of }
-import ./trees { Radius }
+import ./trees { Meters, Point, Radius }
 
 pub data Scored { census: Census, ranking: Ranking }
 
-pub fn write_scores(results: [Scored], add: fn([u8]) fails io.Error) {
+fn stem_cells(record: Record) -> List<Text> {
+  :alive(diameter) = record.tree.status else panic("only a living tree is scored")
+  Point { x, y } = record.tree.position
+  ["{record.living_stems}", "{diameter}", "{Meters.units(x)}", "{Meters.units(y)}"]
+}
+
+pub fn write_scores(results: [Scored], has_stems: Bool, add: fn([u8]) fails io.Error) {
   var out = csv.Writer.for_programs(',', line_ending: :lf)
-  add("census,tag,neighbors,old_score,mapped_share,new_score,old_rank,new_rank,rank_change\n")
+  add("census,tag,neighbors,old_score,mapped_share,new_score,old_rank,new_rank,rank_change")
+  add(if has_stems { ",stems,dbh,x,y\n" } else { "\n" })
   for result in results {
     Scored { census, ranking } = result
     for at, standing in ranking.standings {
-      out.write_row([
+      record = census.records[standing.index]
+      var cells: List<Text> = [
         "{census.number}",
-        census.records[standing.index].tag,
+        record.tag,
         "{standing.neighbor_count}",
         "{standing.scores.before}",
         "{standing.scores.share}",
@@ -23,7 +31,9 @@ pub fn write_scores(results: [Scored], add: fn([u8]) fails io.Error) {
         "{ranking.old_ranks[at]}",
         "{ranking.new_ranks[at]}",
         "{ranking.rise(at)}",
-      ])
+      ]
+      if has_stems { cells.append(stem_cells(record)) }
+      out.write_row(cells)
       add(out.take_text())
     }
   }
