@@ -1,9 +1,11 @@
 // Runs the real main on generated inventories, and compares each report with a plain model of it.
 // The model shares no code with the program, apart from Decimal's rounding and the mapped share,
 // which correction.tests checks.
+import random
 import server/scenarios { CommandResult, run_command, write_file }
 import ./correction { Millionths, mapped_share }
 import ./ground { Ground, Rectangle }
+import ./inventory
 import ./main
 import ./trees { Point }
 
@@ -182,5 +184,129 @@ test "the reports agree with a plain model" (
     expect shown.exit_code == 0
     rows = shown.stdout.lines().filter(line => line.starts_with("T") or line.starts_with("Census"))
     expect rows.map(row => row.words().list().join(" ")) == moves
+  })
+}
+
+// A row of a coppiced inventory. With so few tags, labels and sizes, stems often tie or clash.
+// A stem with no dbh is dead.
+data Shoot { stool: Stool, label: Label, year: Visit, spot: (Step, Step)?, dbh: Thickness? }
+type Stool = ash | elm | hazel | lime
+type Label = a | b | c | d
+type Thickness = Int where 1 <= it <= 4
+type Visit = Int where 1 <= it <= 2
+
+fn shoots_text(shoots: [Shoot]) -> Text {
+  rows = shoots.map(shoot => {
+    place = if shoot.spot is some((x, y)) { "{x},{y}" } else { "NA," }
+    life = if shoot.dbh is some(dbh) { "{dbh},alive" } else { "50,dead" }
+    "{shoot.stool.name},{shoot.label.name},{shoot.year},{place},{life}\n"
+  })
+
+  "tag,stem,census,x,y,dbh,status\n" + rows.join("")
+}
+
+// A tree as someone would combine it by hand.
+data Combined { tag: Text, year: Int, stems: Int, dbh: Text, x: Int, y: Int }
+
+// Returns none if the tree is refused.
+fn combined_from(own: [Shoot]) -> Combined? {
+  living = own.filter(shoot => shoot.dbh is not none)
+  mapped = living.filter(shoot => shoot.spot is not none)
+  thickest = mapped.filter_map(shoot => shoot.dbh).max()
+  candidates = if mapped.is_empty() {
+    copy own
+  } else {
+    mapped.filter(shoot => shoot.dbh == thickest)
+  }
+
+  (x, y) = try candidates.filter_map(shoot => shoot.spot).min()
+  for (east, north) in living.filter_map(shoot => shoot.spot) {
+    if (east - x).pow(2) + (north - y).pow(2) > 25 { return none }
+  }
+
+  dbh = F64(living.filter_map(shoot => shoot.dbh).sum(each => each * each)).sqrt()
+  Combined {
+    tag: own[0].stool.name,
+    year: own[0].year,
+    stems: living.size,
+    dbh: dbh.to_fixed(3),
+    x,
+    y,
+  }
+}
+
+// Returns none if the inventory is refused.
+fn combined_trees(shoots: [Shoot]) -> List<Combined>? {
+  var trees = List<Combined>()
+  for shoot in shoots {
+    same_stem = shoots.filter(other => other.stool == shoot.stool and other.label == shoot.label)
+    if same_stem.count(other => other.year == shoot.year) > 1 { return none }
+    if shoot.dbh is not none
+        and same_stem.any(other => other.year < shoot.year and other.dbh is none) {
+      return none
+    }
+
+    own = shoots.filter(other => other.stool == shoot.stool and other.year == shoot.year)
+    trees.push_unique(try combined_from(own))
+  }
+
+  trees
+}
+
+// Without --stems, a resprout needs a tag of its own, so the second census has its tags in
+// capitals.
+fn report_by_hand(command: Str) -> Text {
+  var report = run_command(command).stdout
+  for stool in Stool.all {
+    report = report.replace(stool.name.upper_ascii(), stool.name)
+  }
+
+  report
+}
+
+test "with --stems, the reports are those of trees that were combined by hand" (
+  drawn: List<Shoot>,
+  seed: u64,
+  reach: Reach,
+) with scenarios {
+  var shoots = List<Shoot>(), rng = random.new(seed)
+  for shoot in drawn {
+    longer = shoots + [shoot]
+    if combined_trees(longer) is none {
+      expect inventory.read(shoots_text(longer), "stem") fails _
+    } else {
+      shoots = longer
+    }
+  }
+
+  rng.shuffle(edit shoots)
+  trees = combined_trees(shoots) else panic("the order doesn't decide what's refused")
+  rows = trees.map(tree => {
+    status = if tree.stems > 0 { "alive" } else { "dead" }
+    tag = if tree.year == 1 { tree.tag } else { tree.tag.upper_ascii() }
+    "{tag},{tree.year},{tree.x},{tree.y},{tree.dbh},{status}\n"
+  })
+
+  last_columns = trees
+    .filter(tree => tree.stems > 0)
+    .sorted_by(tree => tree.year)
+    .map(tree => "{tree.stems},{tree.dbh},{tree.x}.000,{tree.y}.000")
+
+  scenarios.run(main.main, autostart: false, () => {
+    write_file("stems", shoots_text(shoots))
+    write_file("trees", "tag,census,x,y,dbh,status\n" + rows.join(""))
+    for command in ["neighbors {ground_options}", "moves {ground_options}", "verify"] {
+      expected = report_by_hand("{command} trees --radius {reach}")
+      expect run_command("{command} stems --radius {reach} --stems stem")
+        == CommandResult { stdout: expected }
+    }
+
+    var scores = ""
+    for at, line in report_by_hand("scores trees --radius {reach} {ground_options}").lines() {
+      scores.add(if at == 0 { "{line},stems,dbh,x,y\n" } else { "{line},{last_columns[at - 1]}\n" })
+    }
+
+    expect run_command("scores stems --radius {reach} {ground_options} --stems stem")
+      == CommandResult { stdout: scores }
   })
 }
