@@ -12,13 +12,14 @@ These plots were cut from larger synthetic forests, whose maps give the true sco
 |-|-|-|-|
 | Scattered at random | 40 m square | over 15% too low | within 1% |
 | Scattered at random, at a radius of 0.5 m | 3 m square | 20% too low | 3% too low |
-| Three stems to a spot, about 260 living spots a hectare | 60 m square | 3% too low | 22% too high |
+| Three stems to a spot, about 260 living spots a hectare, each stem scored as a tree | 60 m square | 3% too low | 22% too high |
+| The same coppice, with `--stems` | 60 m square | 17% too low | within 1% |
 | Planted 3 m apart, with the border halfway between rows | 60 m square | 21% too low | 7% too low |
 | Planted 3 m apart, with the border along a row | 60 m square | 21% too low | 23% too high |
 
-A clumped tree gets most of its score from its fellow stems, which are already mapped, and the correction scales that part up too. So in clumped or planted stands, the new scores can be worse than the old ones, and a change in rank may come from the correction's own bias. Trees whose whole neighborhood is mapped keep their scores in any forest.
+A clumped tree gets most of its score from the rest of its clump, which is already mapped, and the correction scales that part up too. `--stems` cures that where the clump is one tree's stems. But in clumps of separate trees, and in planted rows, the new scores can be worse than the old ones, and a change in rank may come from the correction's own bias. Trees whose whole neighborhood is mapped keep their scores in any forest.
 
-At a very small radius the correction falls short, since it ignores the old module's rule that stems closer than 0.1 m count as 0.1 m apart.
+At a very small radius the correction falls short, since it ignores the old module's rule that trees closer than 0.1 m count as 0.1 m apart.
 
 ## Running it
 Build it with `stet release -o out/crowding`, which needs a C compiler. Keep out/crowding.foreign beside the program.
@@ -39,7 +40,7 @@ Build it with `stet release -o out/crowding`, which needs a C compiler. Keep out
 | `scores` | CSV of each living tree's old and new score, mapped share, old and new rank, and change in rank |
 | `neighbors` | CSV of each tree's neighbors, with their distance and what each adds to both scores |
 | `moves` | The trees whose rank changes. `--top N` keeps those in the first N places, before or after |
-| `verify` | Whether the old loop finds the same neighbors and scores on your data. It takes only `--radius` |
+| `verify` | Whether the old loop finds the same neighbors and scores on your data. It takes only `--radius` and `--stems` |
 
     out/crowding scores examples/plot.csv --radius 6 --plot 0,0,30,20 --gap 16,12,30,20
     out/crowding neighbors examples/plot.csv --radius 6 --no-correction
@@ -52,6 +53,31 @@ The file is CSV, with a row for each tree in each census: `tag`, `census` (a who
 It exits with 1 if `verify` finds a difference, 2 for a mistake in the options or the file, and 3 if output was lost.
 
 Four censuses of 250,000 trees on 50 hectares, at a radius of 6 m, take about 15 seconds and 250 MB, or a minute to list their 44 million neighbors. `verify` runs the old loop, and takes 23 seconds for 100,000 trees.
+
+## Trees with several stems
+With `--stems COLUMN`, which all four commands take, each row is one stem, and COLUMN holds its label. The rows with one tag in one census are scored as one tree, so its stems don't compete with each other. The old score is then the old module's for the combined trees, and not for the rows, so it can differ from one that was published stem by stem.
+
+    $ cat examples/coppice.csv
+    tag,stem,census,x,y,dbh,status
+    H1,1,2020,0.5,10,60,dead
+    O1,,2020,4,10,40,alive
+    H1,2,2020,0,10,12,alive
+    L1,1,2020,7,14,10,alive
+    H1,3,2020,NA,NA,16,alive
+    L1,2,2020,,,10,alive
+
+    $ out/crowding scores examples/coppice.csv --radius 6 --plot 0,0,30,20 --stems stem
+    census,tag,neighbors,old_score,mapped_share,new_score,old_rank,new_rank,rank_change,stems,dbh,x,y
+    2020,H1,1,0.500000,0.500000,1.000000,2,1,1,2,20.000,0.000,10.000
+    2020,O1,2,0.195710,0.936512,0.208978,3,3,0,1,40.000,4.000,10.000
+    2020,L1,1,0.565691,1.000000,0.565691,1,2,-1,2,14.142,7.000,14.000
+
+`scores` gains four columns: the number of living stems, and the tree's diameter and position.
+- **Size.** The diameter is the square root of the sum of the living stems' squared diameters, which keeps their basal area.
+- **Position.** A stem's `x` and `y` may both be blank or `NA`. The tree stands at its thickest living stem that has a position, or else at a dead one. A living stem more than 5 m from there is refused, since that's usually a mistyped tag.
+- **Life.** A tree is alive in each census where it has a living stem. A dead stem can't come back, but a tree can resprout under a new label.
+
+NOTES.md has the rules in full.
 
 ## What's proved
 The proofs start from the rows and options once they've been read, and end at the figures that are handed to the reports.

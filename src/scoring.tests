@@ -1,6 +1,7 @@
 import ./ground { Rectangle }
+import ./inventory
 import ./samples { Planting, census_of, dead, living, scattered }
-import ./trees { Tree }
+import ./trees { Meters, Tree }
 
 fn square_plot(low: Int, high: Int) -> Method {
   plot = Rectangle { west: low, south: low, east: high, north: high }
@@ -134,6 +135,29 @@ test "at a radius of half a meter, the correction falls short even among scatter
   }
 
   expect totals.percent_errors() == (-20.0, -3.0)
+}
+
+// Reads each tree as three stems under one tag.
+fn coppiced(forest: [Tree]) -> List<Tree> {
+  var text = "tag,stem,census,x,y,dbh,status\n"
+  for tag, tree in forest {
+    (x, y) = (Meters.units(tree.position.x), Meters.units(tree.position.y))
+    life = if tree.status is :alive(dbh) { "{dbh},alive" } else { "NA,dead" }
+    for label in 1..=3 { text.add("{tag},{label},1,{x},{y},{life}\n") }
+  }
+
+  inventory.read(text, "stem")[0].records.map(record => record.tree)
+}
+
+// A plot has only a few dozen edge trees, so it takes hundreds of plots to settle within 1%.
+test "on coppice, the correction is right on average once the stems are combined" {
+  set_time_limit(120s)
+  var totals = EdgeTotals {}
+  for seed in 0..400 {
+    totals.add_plot(coppiced(scattered(150, 72_000, u64(seed))), 6000, 66_000)
+  }
+
+  expect totals.percent_errors() == (-17.0, 0.0)
 }
 
 // The true sum is 0.9296875, and the order of the adding decides which way it's rounded.
