@@ -1,7 +1,7 @@
 // Reads a forest's inventory: a CSV file with one row for each tree, or stem, in each census.
 import csv
 import unicode
-import ./stems { Stem, tree_of }
+import ./stems { BadTree, Stem, is_flawed, is_tree_of, tree_of }
 import ./trees { Centimeters, Diameter, Point, Status, Tree, parse_coordinate }
 
 // A tree in one census. `line` is that of its first row there.
@@ -90,6 +90,10 @@ fn find_labels(names: [Text], stem_column: Str) -> Int {
 }
 
 fn read_stems(text: Str, stem_column: Text?) -> List<Stem> {
+  claim if succeeds and stem_column is none {
+    every stem in result { stem.label is none and stem.position is not none }
+  }
+
   var reader = csv.named_reader(text, ','), stems = List<Stem>()
   refuse_hidden_rows(reader.names, reader.line)
   reader.rename_columns(column_name)
@@ -188,8 +192,71 @@ spec fn has_no_revivals(stems: [Stem]) -> Bool {
   }
 }
 
+spec fn stems_of(stems: [Stem], tag: Text, census: Int) -> [Stem] {
+  stems.filter(stem => (stem.tag, stem.census) == (tag, census))
+}
+
+spec fn is_record_of(record: Record, own: [Stem]) -> Bool {
+  own.first() is some(first)
+    and (record.line, record.tag, record.census) == (first.line, first.tag, first.census)
+    and is_tree_of(record.tree, own)
+    and record.living_stems == own.count(stem => stem.status != :dead)
+}
+
+// Each tag in each census is one tree, which is made of all its stems and no others.
+spec fn are_trees_of(records: [Record], stems: [Stem]) -> Bool {
+  (every record in records {
+    is_record_of(record, stems_of(stems, record.tag, record.census))
+  })
+    and (every stem in stems {
+      any record in records { record.tag == stem.tag and record.census == stem.census }
+    })
+    and are_in_order(records, stems)
+}
+
+spec fn first_row(stems: [Stem], record: Record) -> Int {
+  stems.find_where(stem => stem.tag == record.tag and stem.census == record.census) else stems.size
+}
+
+// Whether the trees are in the order of their first rows, so that none is there twice.
+spec fn are_in_order(records: [Record], stems: [Stem]) -> Bool {
+  every a in 0..records.size {
+    every b in 0..a { first_row(stems, records[b]) < first_row(stems, records[a]) }
+  }
+}
+
+proof fn is_alone(stems: [Stem], at: Int) {
+  require are_whole_trees(stems), 0 <= at < stems.size
+  claim stems_of(stems, stems[at].tag, stems[at].census) == [stems[at]]
+}
+
+// Whether this is a tree of just that one row.
+spec fn is_copy_of(record: Record, stem: Stem) -> Bool {
+  (record.line, record.tag, record.census) == (stem.line, stem.tag, stem.census)
+    and stem.position == record.tree.position
+    and stem.status == record.tree.status
+}
+
+spec fn are_copies_of(records: [Record], stems: [Stem]) -> Bool {
+  records.size == stems.size and every at, stem in stems { is_copy_of(records[at], stem) }
+}
+
+// Whether each row has a position, and is the only one with its tag in its census.
+spec fn are_whole_trees(stems: [Stem]) -> Bool {
+  (every stem in stems { stem.position is not none }) and every a in 0..stems.size {
+    every b in 0..a {
+      stems[b].tag != stems[a].tag or stems[b].census != stems[a].census
+    }
+  }
+}
+
 fn record_of(stems: [Stem]) -> Record {
   require stems.size > 0
+  claim if succeeds { is_record_of(result, stems) }
+  claim if fails BadTree { line, .. } { is_flawed(stems, line) }
+  claim if stems.size == 1 and stems[0].position is not none {
+    succeeds and is_copy_of(result, stems[0])
+  }
 
   Stem { line, tag, census, .. } = stems[0]
   Record {
@@ -202,21 +269,70 @@ fn record_of(stems: [Stem]) -> Record {
 }
 
 fn combine(stems: [Stem]) -> List<Record> {
-  var records = List<Record>()
-  for _, members in take stems.group_by(stem => (stem.tag, stem.census)) {
-    records.push(record_of(members))
+  claim if succeeds { are_trees_of(result, stems) }
+  claim if fails BadTree { line, .. } {
+    any stem in stems { is_flawed(stems_of(stems, stem.tag, stem.census), line) }
+  }
+
+  // Rows that could be read without their labels give the same trees, in the same order.
+  claim if are_whole_trees(stems) { succeeds and are_copies_of(result, stems) }
+
+  var waiting = stems.group_by(stem => (stem.tag, stem.census)), records = List<Record>()
+  for at, stem in stems {
+    invariant every key, own in waiting { own == stems_of(stems, key.0, key.1) and own.size > 0 }
+    invariant every record in records {
+      is_record_of(record, stems_of(stems, record.tag, record.census))
+    }
+
+    invariant every record in records { first_row(stems, record) < at }
+    invariant every done in stems[..at] { not waiting.has((done.tag, done.census)) }
+    invariant every other in stems {
+      waiting.has((other.tag, other.census))
+        or any record in records { record.tag == other.tag and record.census == other.census }
+    }
+
+    invariant are_in_order(records, stems)
+    invariant if are_whole_trees(stems) { are_copies_of(records, stems[..at]) }
+
+    // A tree takes the place of its first row.
+    own = waiting.swap_remove((stem.tag, stem.census)) else continue
+    proof if are_whole_trees(stems) { is_alone(stems, at) }
+    records.push(record_of(own))
   }
 
   records
 }
 
-fn read_records(text: Str, stem_column: Text?) -> List<Record> {
-  stems = read_stems(text, stem_column)
+spec fn trees_stay_dead(records: [Record]) -> Bool {
+  every was in records {
+    every now in records {
+      if was.tag == now.tag and was.census < now.census and was.tree.status == :dead {
+        now.tree.status == :dead
+      }
+    }
+  }
+}
+
+fn into_records(stems: [Stem], has_labels: Bool) -> List<Record> {
+  proved require has_labels
+    or every stem in stems { stem.label is none and stem.position is not none }
+  claim if succeeds { has_no_repeats(stems) and has_no_revivals(stems) }
+  claim if succeeds and has_labels { are_trees_of(result, stems) }
+  claim if succeeds and not has_labels { are_copies_of(result, stems) and trees_stay_dead(result) }
+  claim if fails BadRecord { .. } { not (has_no_repeats(stems) and has_no_revivals(stems)) }
+  claim if fails BadTree { line, .. } {
+    has_labels and any stem in stems { is_flawed(stems_of(stems, stem.tag, stem.census), line) }
+  }
+
   refuse_repeats(stems)
   refuse_revivals(stems)
 
   // With no labels, each row is a whole tree, and grouping them would only cost time and memory.
-  if stem_column is none { stems.map(stem => record_of([stem])) } else { combine(stems) }
+  if has_labels { combine(stems) } else { stems.map(stem => record_of([stem])) }
+}
+
+fn read_records(text: Str, stem_column: Text?) -> List<Record> {
+  into_records(read_stems(text, stem_column), stem_column is not none)
 }
 
 // Each census that has a tree is listed once, earliest first, with just its own trees.

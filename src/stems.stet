@@ -133,6 +133,11 @@ pub fn tree_of(stems: [Stem]) -> Tree {
   claim if succeeds { is_tree_of(result, stems) }
   claim if fails BadTree { line, .. } { is_flawed(stems, line) }
 
+  // A tree of one stem is that stem, just as it was measured.
+  claim if stems.size == 1 and stems[0].position is some(position) {
+    succeeds and result == Tree { position, status: stems[0].status }
+  }
+
   status = status_of(stems) else fail BadTree { line: stems[0].line, flaw: :too_thick }
   site = site_of(stems) else fail BadTree { line: stems[0].line, flaw: :no_position }
   for stem in stems {
@@ -143,4 +148,10 @@ pub fn tree_of(stems: [Stem]) -> Tree {
   }
 
   Tree { position: site.position, status }
+}
+
+// The order of the rows never changes a tree's diameter or position.
+pub proof fn order_is_ignored(stems: [Stem], shuffled: [Stem], tree: Tree, other: Tree) {
+  require is_permutation(stems, shuffled), is_tree_of(tree, stems), is_tree_of(other, shuffled)
+  claim tree == other
 }
