@@ -77,17 +77,19 @@ With `--stems COLUMN`, which all four commands take, each row is one stem, and C
 - **Position.** A stem's `x` and `y` may both be blank or `NA`. The tree stands at its thickest living stem that has a position, or else at a dead one. A living stem more than 5 m from there is refused, since that's usually a mistyped tag.
 - **Life.** A tree is alive in each census where it has a living stem. A dead stem can't come back, but a tree can resprout under a new label.
 
-NOTES.md has the rules in full.
+NOTES.md has the rules in full. Four censuses of 250,000 trees with three stems each take about 20 seconds and 1 GB.
 
 ## What's proved
 The proofs start from the rows and options once they've been read, and end at the figures that are handed to the reports.
 
-- **The inventory** is refused exactly if a tag is twice in one census, or a tree is alive after a census that found it dead. Otherwise each census is there once, earliest first, with all of its rows and no others.
+- **The inventory,** without `--stems`, is refused exactly if a tag is twice in one census, or a tree is alive after a census that found it dead. Otherwise each census is there once, earliest first, with all of its rows and no others.
+- **With `--stems`,** it's refused exactly if a stem is twice in one census, a stem is alive after a census that found it dead, or a tree is too thick, has no position or has a living stem more than 5 m away. Otherwise each tag in each census is one tree, in the order of their first rows. So a tree's stems never compete with each other.
+- **A combined tree** is alive just if one of its stems is. Its diameter counts each of its own living stems once, and no other stem, and is rounded to the nearest 0.001 cm. It stands at the stem that the rule picks, and the order of the rows changes neither its diameter nor its position. Rows that each have a position, and a tag to themselves in their census, become the same trees as they do without `--stems`, in the same order.
 - **Gaps.** With the correction on, they're accepted exactly if they're inside the plot and don't overlap. So subtracting them one by one leaves just the mapped ground.
 - **Neighbors.** A living tree's neighbors are exactly the other living trees within the radius, each once, and its count of neighbors is their number. So no tree competes with itself, or with one that is dead in that census.
 - **The old score** is the sum of what the C code answered for that tree and just those neighbors, added in the order of the file and rounded.
 - **The new score** is the old one divided by the mapped share at that tree's position, to the nearest millionth. No score is ever lowered. A tree whose whole neighborhood is mapped keeps its old score, as does every tree when the correction is off. For any other tree, the size of the share is only tested, even that it's below 1.
-- **Every census is scored,** with the radius and the ground that the options gave. One is only refused for a living tree that is off the map, that has no share, or whose score would be above 9 million million.
+- **Every census is scored,** with the `--stems`, the radius and the ground that the options gave. One is only refused for a living tree that is off the map, that has no share, or whose score would be above 9 million million.
 - **Ranks.** Every living tree of a census is ranked. Its rank is one more than the number of higher scores, so equal scores tie.
 - **`neighbors`** gets each of a tree's neighbors once, from the largest contribution down. Each has the C code's score for that very pair, and that score divided by the tree's share.
 - **`moves`** picks every tree whose rank changes, within `--top` if it's given, and no other. It picks each once, in the order of the old ranks.
@@ -97,8 +99,8 @@ The proofs start from the rows and options once they've been read, and end at th
 - The C code. That its loop has the same neighbors as the grid, and the same scores to the last bit, is tested on generated forests, and `verify` checks it on yours.
 - The mapped share of a tree near unmapped ground. It's compared with measuring rays across generated plots with gaps, and the table above comes from tests. A single tree's new score is still an estimate.
 - What the proofs take as given: that mapped ground is the plot less its gaps, and that a tree with no neighbors has a sum that rounds to 0.
-- Reading the file and the options. That includes finding every row, and telling which tags are the same tree.
-- Handing each report its census and `--top`, and printing it, which includes the distances and the changes in rank. On generated inventories, `scores`, `neighbors` and `moves` are compared with a plain model.
+- Reading the file and the options. That includes finding every row, and telling which tags are the same tree and which labels the same stem. So it's only tested that a whole file's rows are read alike with `--stems` and without.
+- Handing each report its census and `--top`, and printing it, which includes the distances, the changes in rank and the four columns that `--stems` adds. On generated inventories, `scores`, `neighbors` and `moves` are compared with a plain model. With `--stems`, all four commands are compared with what they print for trees that a model combined.
 - That `verify` goes through every census, and exits with 1 for a difference.
 
 All the test data is synthetic.
