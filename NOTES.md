@@ -1,10 +1,12 @@
 # Notes
 
 ## Open questions
-None.
+Both are about a tree that dies and resprouts, so they need `--stems` and `--fill-missed` together.
+1. A tree is alive in 2000, found dead in 2005, has no row in 2010, and has resprouted by 2015. Should it be filled in for 2010? By the ticket's words it was missed, but rule 3 says that it stays dead until it resprouts, and no row shows that before 2015. Rule 3 is kept, so it isn't filled in.
+2. A tree is alive in 2000, has no row in 2005, is found dead in 2010, and has resprouted by 2015. Should it be filled in for 2005? Nothing says that it was dead yet, so it is, from 2000 and 2015, as the ticket says. But that line runs from the old trunk to a new shoot, and a tree that never resprouts isn't filled in at all.
 
 ## Rules that must always hold
-1. With the edge correction off, each tree has exactly the neighbors and the score that the old module gives it. With `--stems`, that's what it gives the combined trees.
+1. With the edge correction off, each tree has exactly the neighbors and the score that the old module gives it. With `--stems`, that's what it gives the combined trees, and with `--fill-missed`, what it gives the census with the missed trees put in.
 2. A tree never competes with itself, and its stems never compete with each other.
 3. A tree never competes with one that is dead at that census. A dead tree stays dead, unless it resprouts under a new label with `--stems`.
 4. A tree whose whole neighborhood is mapped gets no correction.
@@ -13,6 +15,9 @@ None.
 7. Each living stem counts exactly once, in its own tree's diameter, and a dead stem never counts in any.
 8. The order of rows never changes a tree's diameter or position.
 9. A file that's accepted without `--stems` gets the same neighbors, scores and ranks with it, whatever its labels.
+10. Filling in never changes or repeats a tree that has a row in that census.
+11. A filled-in diameter is never outside the two that it comes from.
+12. A census in which nothing is filled in keeps its neighbors, scores and ranks.
 
 ## Other rules
 - The published rankings are taken to be the old module's, of all the living trees of one census. No published table is read.
@@ -29,7 +34,7 @@ None.
 - A quoted cell may span lines, but is refused if it also has as many commas as a row. That is how two stray quotes, such as ditto marks, look when they hide the rows between them.
 - A dead tree needs a position, but its dbh isn't read. It has no score, no rank and no row in the reports.
 - Without `--stems`, a tree that's alive after a census that found it dead is refused, so a resprout needs a tag of its own.
-- A tree or a stem with no row in a census is left out of that census with no warning, even if it's alive before and after.
+- A stem with no row in a census is left out of that census with no warning, even if it's alive before and after. So is a tree, unless `--fill-missed` fills it in.
 - A tree's position may differ between censuses.
 - With the correction on, a living tree has to be on mapped ground or its border. Gaps have to be inside the plot, and may touch but not overlap. With it off, the plot and the gaps aren't used.
 - A tree whose mapped share rounds to 0, or whose score is above about 9 million million, is refused.
@@ -49,3 +54,11 @@ With `--stems COLUMN`:
 - A living stem more than 5 m from where its tree stands is refused. Only the tree's position has to be on mapped ground.
 - `scores` ends with `stems,dbh,x,y`: the number of living stems, then the tree's diameter and position with 3 decimals. `verify` counts trees, living or dead, and not rows.
 - A refusal about a stem names its line. A message about a whole tree names its first row in that census.
+
+With `--fill-missed`:
+- A tree is filled in where it has no row in one of the file's censuses, is alive in the last census before that in which it has a row, and is alive in a later one. A census that only has dead trees is one of the file's too.
+- Its diameter is on the straight line between those of the nearest census on each side in which it's alive, by census number. It's rounded to the nearest 0.001 cm, with halves up, whether the tree grew or shrank.
+- Its position, its number of stems and the line that a message names are the earlier census's.
+- Filled-in trees come after the census's own, in the order of their tags' first rows in the whole file, living or dead. `moves` and `verify` count them.
+- With `--stems`, this goes by the combined trees, so a tree with any row in a census isn't filled in there, and nor are its missing stems.
+- `scores` ends with `filled`, which is `yes` or `no`, after any columns of `--stems`. The other reports don't mark a filled-in tree.
