@@ -4,8 +4,16 @@ import unicode
 import ./stems { BadTree, Stem, is_flawed, is_tree_of, tree_of }
 import ./trees { Centimeters, Diameter, Point, Status, Tree, parse_coordinate }
 
-// A tree in one census. `line` is that of its first row there.
-pub data Record { line: Int, tag: Text, census: Int, tree: Tree, living_stems: Int }
+// A tree in one census. `line` is that of its first row there. A tree that's filled in has no row,
+// and takes its line from the earlier census that it's filled in from.
+pub data Record {
+  line: Int,
+  tag: Text,
+  census: Int,
+  tree: Tree,
+  living_stems: Int,
+  is_filled: Bool = false,
+}
 
 // The records are in the order of their first rows.
 pub data Census { number: Int, records: List<Record> }
