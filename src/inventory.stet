@@ -1,6 +1,7 @@
 // Reads a forest's inventory: a CSV file with one row for each tree, or stem, in each census.
 import csv
 import unicode
+import ./missed
 import ./stems { BadTree, Stem, is_flawed, is_tree_of, tree_of }
 import ./trees { Centimeters, Diameter, Point, Status, Tree, parse_coordinate }
 
@@ -370,7 +371,8 @@ fn into_censuses(records: [Record]) -> List<Census> {
 }
 
 // Returns the censuses from earliest to latest. With no `stem_column`, each row is a whole tree.
-pub fn read(text: Str, stem_column: Text? = none) -> List<Census> {
+// With `fills_missed`, the trees that a census missed come after its own.
+pub fn read(text: Str, stem_column: Text? = none, fills_missed: Bool = false) -> List<Census> {
   claim if read_stems(text, stem_column) returns stems {
     if succeeds or stem_column is none {
       succeeds == (has_no_repeats(stems) and has_no_revivals(stems))
@@ -378,7 +380,12 @@ pub fn read(text: Str, stem_column: Text? = none) -> List<Census> {
   }
 
   claim if read_records(text, stem_column) returns records {
-    succeeds and are_censuses_of(result, records)
+    succeeds
+      and if fills_missed {
+        are_censuses_of(result, records + missed.estimates(records))
+      } else {
+        are_censuses_of(result, records)
+      }
   }
 
   // Without stems, a tree that one census found dead is never alive in a later one.
@@ -388,7 +395,9 @@ pub fn read(text: Str, stem_column: Text? = none) -> List<Census> {
     }
   }
 
-  into_censuses(read_records(text, stem_column))
+  var records = read_records(text, stem_column)
+  if fills_missed { records.append(missed.estimates(records)) }
+  into_censuses(records)
 }
 
 spec fn stay_dead(earlier: Census, later: Census) -> Bool {

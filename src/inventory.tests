@@ -245,3 +245,12 @@ test "a file that's accepted without labels has the same trees with any" (
     expect read(text, "stem") == expected
   }
 }
+
+// b's first row is a dead one, in a census that nothing is filled in from.
+test "filled-in trees come after a census's own, in the order of their tags' first rows" {
+  rows = ["b,4,0,0,,dead", "a,1,0,0,5,alive", "b,1,0,0,5,alive", "a,3,0,0,5,alive"]
+  text = header + rows.join("\n") + "\nb,3,0,0,5,alive\nc,2,0,0,,dead"
+  expect read(text, fills_missed: true)[1].records.map(record => (record.tag, record.line))
+    == [("c", 7), ("b", 4), ("a", 3)]
+  expect read(text)[1].records.size == 1
+}

@@ -22,3 +22,37 @@ fn estimate(earlier: Record, later: Record, census: Int) -> Record {
   status: Status = :alive(diameter_between(earlier, later, census))
   Record { ..earlier, census, tree: Tree { ..earlier.tree, status }, is_filled: true }
 }
+
+// The census numbers that are after one and before another. `numbers` is sorted.
+fn numbers_between(numbers: [Int], after: Int, before: Int) -> [Int] {
+  rest = numbers[numbers.partition_point(number => number <= after)..]
+  rest[..rest.partition_point(number => number < before)]
+}
+
+// `history` is one tree's records, and `numbers` is the file's censuses. Both are earliest first.
+fn estimates_for(history: [Record], numbers: [Int]) -> List<Record> {
+  var filled = List<Record>()
+  for at, earlier in history {
+    // A tree that was found dead stays dead until a row shows that it has resprouted.
+    if not earlier.tree.is_alive() { continue }
+    rest = history[at + 1..]
+    later = rest.first_where(record => record.tree.is_alive()) else break
+    for census in numbers_between(numbers, earlier.census, rest[0].census) {
+      filled.push(estimate(earlier, later, census))
+    }
+  }
+
+  filled
+}
+
+// Returns a record for each tree in each census that missed it, in the order of the tags' first
+// records.
+pub fn estimates(records: [Record]) -> List<Record> {
+  numbers = Set.of(records.map(record => record.census)).keys().sorted()
+  var filled = List<Record>()
+  for _, own in records.group_by(record => record.tag) {
+    filled.append(estimates_for(own.sorted_by(record => record.census), numbers))
+  }
+
+  filled
+}

@@ -1,4 +1,4 @@
-import ./samples { living, one_stem }
+import ./samples { dead, living, one_stem }
 
 fn measured(census: Int, diameter: Diameter) -> Record {
   one_stem(2, "a", census, living(0, 0, diameter))
@@ -36,4 +36,34 @@ test "a filled-in tree has the earlier one's line, position and stems" {
     living_stems: 3,
     is_filled: true,
   }
+}
+
+fn found_dead(census: Int) -> Record { one_stem(2, "a", census, dead(0, 0)) }
+
+// The census and diameter of each estimate for one tree, in a file with the censuses 1 to 7.
+fn filled_in(history: [Record]) -> List<(Int, Diameter)> {
+  stumps = List.filled_by(7, at => one_stem(9, "stump", 7 - at, dead(0, 0)))
+  estimates(history + stumps).map(record => (record.census, diameter_of(record)))
+}
+
+test "each gap is filled in from the nearest census on each side, whatever the order of the rows" {
+  expect filled_in([measured(7, 50), measured(1, 1), measured(5, 40), measured(2, 10)])
+    == [(3, 20), (4, 30), (6, 45)]
+}
+
+test "a tree isn't filled in before it's first alive, or after it's last alive" {
+  expect filled_in([]).is_empty()
+  expect filled_in([measured(3, 10), measured(4, 10)]).is_empty()
+  expect filled_in([measured(2, 10), found_dead(5)]).is_empty()
+  expect filled_in([found_dead(2), measured(5, 10)]).is_empty()
+}
+
+test "only the file's own censuses are filled in" {
+  expect estimates([measured(1, 10), measured(9, 10)]).is_empty()
+  expect estimates([]).is_empty()
+}
+
+test "a tree that resprouts is filled in until it's found dead, and again once it's back" {
+  expect filled_in([measured(1, 50), found_dead(3), measured(5, 10), measured(7, 12)])
+    == [(2, 40), (6, 11)]
 }
