@@ -9,7 +9,7 @@ import system
 import ./inventory { BadRecord, Census, ColumnInUse, MissingColumn }
 import ./moves
 import ./options { MethodOptions, RadiusInMeters }
-import ./reports { Scored }
+import ./reports { Columns, Scored }
 import ./scoring { Method, Ranking, contributions, grid_of }
 import ./stems { BadTree }
 import ./trees { Radius }
@@ -29,6 +29,7 @@ type Command =
 
 data FileOptions {
   stems: Text?,  // each row is a stem, labeled in this column, and rows with one tag are one tree
+  fill_missed: Bool,  // estimate a tree that has no row in a census, but is alive before and after
 }
 
 data MoveOptions {
@@ -49,16 +50,16 @@ MoveOptions is cli.Cli { top as "--top N" }
 type BadInput { message: Text }
 type Disagreement {}
 
-fn read_censuses(file: cli.File, stem_column: Text?) -> List<Census> {
+fn read_censuses(file: cli.File, rows: FileOptions) -> List<Census> {
   text = io.read_text(file.path()) catch e { fail BadInput { message: "{e}" } }
-  inventory.read(text, stem_column) catch e {
+  inventory.read(text, rows.stems, rows.fill_missed) catch e {
     reason = match e {
       csv.ParseError(problem) => "{problem}"
       csv.RecordError(problem) => "{problem}"
       MissingColumn(column) => "there's no column named {column.name}"
       ColumnInUse(column) =>
         "the column {column.name} is already read, and can't hold stems' labels"
-      BadRecord(problem) => problem.message(has_stems: stem_column is not none)
+      BadRecord(problem) => problem.message(has_stems: rows.stems is not none)
       BadTree(problem) => problem.message()
     }
 
@@ -70,10 +71,12 @@ fn method_of(options: MethodOptions) -> Method {
   options.method() catch e { fail BadInput { message: "{e}" } }
 }
 
-fn score_file(file: cli.File, stem_column: Text?, method: Method) -> List<Scored> {
+fn score_file(file: cli.File, rows: FileOptions, method: Method) -> List<Scored> {
   // Every census that was read is kept, in order, beside its own ranking.
   claim if succeeds {
-    any inventory.read(_, _) returned censuses { result.map(scored => scored.census) == censuses }
+    any inventory.read(_, _, _) returned censuses {
+      result.map(scored => scored.census) == censuses
+    }
   }
 
   claim if succeeds {
@@ -85,7 +88,7 @@ fn score_file(file: cli.File, stem_column: Text?, method: Method) -> List<Scored
   }
 
   var results = List<Scored>()
-  for census in take read_censuses(file, stem_column) {
+  for census in take read_censuses(file, rows) {
     ranking = Ranking.of(census, method) catch e {
       fail BadInput { message: "{file}: line {e.line}: {e.reason.message}" }
     }
@@ -97,9 +100,9 @@ fn score_file(file: cli.File, stem_column: Text?, method: Method) -> List<Scored
 }
 
 // Prints each census's verdict as soon as it's known, since the old loop can take minutes.
-fn verify_file(file: cli.File, stem_column: Text?, radius: Radius) {
+fn verify_file(file: cli.File, rows: FileOptions, radius: Radius) {
   var agrees = true
-  for census in read_censuses(file, stem_column) {
+  for census in read_censuses(file, rows) {
     differing = verify.find_differences(grid_of(census, radius))
     if not differing.is_empty() { agrees = false }
     io.write_stdout(verify.describe(census, differing))
@@ -115,16 +118,18 @@ spec fn Command.method_options(self) -> MethodOptions? {
   }
 }
 
-spec fn Command.stem_column(self) -> Text? {
+spec fn Command.file_options(self) -> FileOptions {
   match self {
     :scores(_, _, rows) | :neighbors(_, _, rows) | :moves(_, _, _, rows) | :verify(_, _, rows) =>
-      rows.stems
+      rows
   }
 }
 
 fn run(command: Command) {
-  // Every command reads the file as --stems says to.
-  claim before inventory.read(_, stem_column) { stem_column == command.stem_column() }
+  // Every command reads the file as --stems and --fill-missed say to.
+  claim before inventory.read(_, stems, fill_missed) {
+    command.file_options() == FileOptions { stems, fill_missed }
+  }
 
   // Trees are scored with the radius and the ground that the command line gave.
   claim before Ranking.of(_, method) {
@@ -142,20 +147,21 @@ fn run(command: Command) {
 
   match command {
     :scores(file, options, rows) => {
-      results = score_file(file, rows.stems, method_of(options))
-      io.with_stdout(add => reports.write_scores(results, rows.stems is not none, add))
+      results = score_file(file, rows, method_of(options))
+      columns = Columns { has_stems: rows.stems is not none, has_filled: rows.fill_missed }
+      io.with_stdout(add => reports.write_scores(results, columns, add))
     }
     :neighbors(file, options, rows) => {
       method = method_of(options)
-      results = score_file(file, rows.stems, method)
+      results = score_file(file, rows, method)
       io.with_stdout(add => reports.write_neighbors(results, method.radius, add))
     }
     :moves(file, options, shown, rows) => {
-      results = score_file(file, rows.stems, method_of(options))
+      results = score_file(file, rows, method_of(options))
       tables = results.map(result => moves.describe(result.census, result.ranking, shown.top))
       io.with_stdout(add => add(tables.join("\n")))
     }
-    :verify(file, options, rows) => verify_file(file, rows.stems, options.radius.units)
+    :verify(file, options, rows) => verify_file(file, rows, options.radius.units)
   }
 }
 

@@ -4,6 +4,7 @@ import ./old_module { OldModule, OldResult }
 
 const plot: [u8] = embed "../examples/plot.csv"
 const coppice: [u8] = embed "../examples/coppice.csv"
+const missed: [u8] = embed "../examples/missed.csv"
 const stem_header = "tag,stem,census,x,y,dbh,status\n"
 const header = "tag,census,x,y,dbh,status\n"
 const method = "--radius 6 --plot 0,0,30,20"
@@ -390,5 +391,185 @@ test "a tree that's off the map is named by its first row, even a dead stem's" w
     write_file("in", stem_header + "a,1,1,0,0,,dead\nb,1,1,0,0,5,alive\na,2,1,-1,0,5,alive\n")
     expect run_command("scores in {method} --stems stem")
       == refuses("in: line 2: this living tree isn't on mapped ground")
+  })
+}
+
+test "a missed tree competes and is marked, but only with --fill-missed" with scenarios {
+  with_tool(() => {
+    write_file("in", missed)
+    expect run_command("scores in --radius 4 --plot 0,0,30,20 --fill-missed") == prints("""
+      census,tag,neighbors,old_score,mapped_share,new_score,old_rank,new_rank,rank_change,filled
+      2010,A,1,0.550000,0.500000,1.100000,1,1,0,no
+      2010,B,1,0.113636,1.000000,0.113636,2,2,0,no
+      2012,B,1,0.125000,1.000000,0.125000,2,2,0,no
+      2012,A,1,0.500000,0.500000,1.000000,1,1,0,yes
+      2020,A,1,0.500000,0.500000,1.000000,1,1,0,no
+      2020,B,1,0.125000,1.000000,0.125000,2,2,0,no
+      """)
+    expect run_command("scores in --radius 4 --plot 0,0,30,20") == prints("""
+      census,tag,neighbors,old_score,mapped_share,new_score,old_rank,new_rank,rank_change
+      2010,A,1,0.550000,0.500000,1.100000,1,1,0
+      2010,B,1,0.113636,1.000000,0.113636,2,2,0
+      2012,B,0,0.000000,1.000000,0.000000,1,1,0
+      2020,A,1,0.500000,0.500000,1.000000,1,1,0
+      2020,B,1,0.125000,1.000000,0.125000,2,2,0
+      """)
+  })
+}
+
+test "a filled-in tree stands where it last did, and its diameter's halves round up"
+    with scenarios {
+  with_tool(() => {
+    write_file(
+      "in",
+      """
+        tag,census,x,y,dbh,status
+        A,1,0,0,50,alive
+        A,2,1,0,10.002,alive
+        A,6,2,0,10,alive
+        A,7,2,0,90,alive
+        B,3,2,0,1,alive
+        B,5,2,0,1,alive
+        """,
+    )
+    expect run_command("neighbors in --radius 6 --no-correction --fill-missed") == prints("""
+      census,tag,neighbor,distance,old_contribution,new_contribution
+      3,B,A,1.000,10.002000,10.002000
+      3,A,B,1.000,0.099980,0.099980
+      5,B,A,1.000,10.001000,10.001000
+      5,A,B,1.000,0.099990,0.099990
+      """)
+  })
+}
+
+test "only trees that are alive before and after are filled in, and verify counts them"
+    with scenarios {
+  with_tool(() => {
+    write_file(
+      "in",
+      """
+        tag,census,x,y,dbh,status
+        Z,2020,0,0,30,alive
+        M,2010,2,0,10,alive
+        Z,2010,0,0,10,alive
+        Gone,2010,50,0,10,alive
+        Lost,2010,70,0,10,alive
+        K,2015,0,1,10,alive
+        M,2020,2,0,10,alive
+        Lost,2020,70,0,,dead
+        New,2020,90,0,5,alive
+        """,
+    )
+    expect run_command("scores in --radius 2 --no-correction --fill-missed") == prints("""
+      census,tag,neighbors,old_score,mapped_share,new_score,old_rank,new_rank,rank_change,filled
+      2010,M,1,0.500000,1.000000,0.500000,1,1,0,no
+      2010,Z,1,0.500000,1.000000,0.500000,1,1,0,no
+      2010,Gone,0,0.000000,1.000000,0.000000,3,3,0,no
+      2010,Lost,0,0.000000,1.000000,0.000000,3,3,0,no
+      2015,K,1,2.000000,1.000000,2.000000,1,1,0,no
+      2015,Z,2,0.750000,1.000000,0.750000,3,3,0,yes
+      2015,M,1,1.000000,1.000000,1.000000,2,2,0,yes
+      2020,Z,1,0.166667,1.000000,0.166667,2,2,0,no
+      2020,M,1,1.500000,1.000000,1.500000,1,1,0,no
+      2020,New,0,0.000000,1.000000,0.000000,3,3,0,no
+      """)
+    expect run_command("verify in --radius 2 --fill-missed") == prints("""
+      Census 2010: the same neighbors and scores for 4 trees
+      Census 2015: the same neighbors and scores for 3 trees
+      Census 2020: the same neighbors and scores for 4 trees
+      """)
+  })
+}
+
+test "with --stems, a missed tree is filled in, but not a missed stem" with scenarios {
+  with_tool(() => {
+    write_file(
+      "in",
+      """
+        tag,stem,census,x,y,dbh,status
+        H,1,2010,0,0,6,alive
+        H,2,2010,1,0,8,alive
+        L,1,2010,5,0,3,alive
+        L,2,2010,NA,NA,4,alive
+        L,1,2015,5,0,3,alive
+        H,1,2020,0,0,20,alive
+        H,2,2020,1,0,,dead
+        L,1,2020,5,0,6,alive
+        L,2,2020,NA,NA,8,alive
+        """,
+    )
+    expect run_command("scores in --radius 6 --no-correction --stems stem --fill-missed")
+      == prints("""
+        census,tag,neighbors,old_score,mapped_share,new_score,old_rank,new_rank,rank_change,stems,dbh,x,y,filled
+        2010,H,1,0.125000,1.000000,0.125000,2,2,0,2,10.000,1.000,0.000,no
+        2010,L,1,0.500000,1.000000,0.500000,1,1,0,2,5.000,5.000,0.000,no
+        2015,L,1,1.250000,1.000000,1.250000,1,1,0,1,3.000,5.000,0.000,no
+        2015,H,1,0.050000,1.000000,0.050000,2,2,0,2,15.000,1.000,0.000,yes
+        2020,H,1,0.100000,1.000000,0.100000,2,2,0,1,20.000,0.000,0.000,no
+        2020,L,1,0.400000,1.000000,0.400000,1,1,0,2,10.000,5.000,0.000,no
+        """)
+  })
+}
+
+test "moves counts and ranks a filled-in tree" with scenarios {
+  with_tool(() => {
+    write_file(
+      "in",
+      """
+        tag,census,x,y,dbh,status
+        A,2010,0,10,18,alive
+        B,2015,4,10,24,alive
+        A,2020,0,10,34,alive
+        """,
+    )
+    expect run_command("moves in --radius 4 --plot 0,0,30,20 --fill-missed") == prints("""
+      Census 2010: 1 living tree, 1 near unmapped ground, 0 ranks move
+
+      Census 2015: 2 living trees, 1 near unmapped ground, 2 ranks move
+      tag  old rank  new rank  change  old score  new score
+      B           1         2      -1   0.270833   0.270833
+      A           2         1      +1   0.230769   0.461538
+
+      Census 2020: 1 living tree, 1 near unmapped ground, 0 ranks move
+      """)
+  })
+}
+
+test "a repeated tag is still refused with --fill-missed" with scenarios {
+  with_tool(() => {
+    write_file(
+      "in",
+      """
+        tag,census,x,y,dbh,status
+        A,2010,0,0,10,alive
+        B,2015,4,0,20,alive
+        A,2020,0,0,12,alive
+        A,2020,0,0,14,alive
+        """,
+    )
+    expect run_command("scores in --radius 6 --no-correction --fill-missed")
+      == refuses("in: line 5: this tag is already in this census, on line 4")
+  })
+}
+
+test "a tree that was last found dead doesn't compete until it has resprouted" with scenarios {
+  with_tool(() => {
+    rows = "H,1,1,0,0,20,alive\nH,1,2,0,0,,dead\nA,1,3,1,0,5,alive\nH,2,4,0,0,2,alive\n"
+    write_file("in", stem_header + rows)
+    expect run_command("neighbors in {method} --stems stem --fill-missed")
+      == prints("census,tag,neighbor,distance,old_contribution,new_contribution")
+  })
+}
+
+test "a message about a filled-in tree names the earlier tree's first row" with scenarios {
+  with_tool(() => {
+    rows = "a,2,3,0,0,5,alive\nb,1,2,9,9,5,alive\na,1,1,0,0,,dead\na,2,1,0,0,5,alive\n"
+    write_file("in", stem_header + rows)
+    alone = OldResult { score: 0.0, neighbors: [] }
+    OldModule.score_all.answer_next([alone])
+    OldModule.score_all.answer_next([alone, OldResult { score: 1.0, neighbors: [0] }])
+    verified = run_command("verify in --radius 5 --stems stem --fill-missed")
+    expect verified.exit_code == 1
+    expect verified.stdout.lines()[1] == "Census 2: 1 of 2 trees differ, on lines 4"
   })
 }

@@ -7,16 +7,20 @@ import ./trees { Meters, Point, Radius }
 
 pub data Scored { census: Census, ranking: Ranking }
 
+// Which of its optional columns `scores` has.
+pub data Columns { has_stems: Bool, has_filled: Bool }
+
 fn stem_cells(record: Record) -> List<Text> {
   :alive(diameter) = record.tree.status else panic("only a living tree is scored")
   Point { x, y } = record.tree.position
   ["{record.living_stems}", "{diameter}", "{Meters.units(x)}", "{Meters.units(y)}"]
 }
 
-pub fn write_scores(results: [Scored], has_stems: Bool, add: fn([u8]) fails io.Error) {
+pub fn write_scores(results: [Scored], columns: Columns, add: fn([u8]) fails io.Error) {
   var out = csv.Writer.for_programs(',', line_ending: :lf)
   add("census,tag,neighbors,old_score,mapped_share,new_score,old_rank,new_rank,rank_change")
-  add(if has_stems { ",stems,dbh,x,y\n" } else { "\n" })
+  if columns.has_stems { add(",stems,dbh,x,y") }
+  add(if columns.has_filled { ",filled\n" } else { "\n" })
   for result in results {
     Scored { census, ranking } = result
     for at, standing in ranking.standings {
@@ -32,7 +36,11 @@ pub fn write_scores(results: [Scored], has_stems: Bool, add: fn([u8]) fails io.E
         "{ranking.new_ranks[at]}",
         "{ranking.rise(at)}",
       ]
-      if has_stems { cells.append(stem_cells(record)) }
+      if columns.has_stems { cells.append(stem_cells(record)) }
+      if columns.has_filled {
+        cells.push(if record.is_filled { "yes" } else { "no" })
+      }
+
       out.write_row(cells)
       add(out.take_text())
     }
