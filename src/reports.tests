@@ -310,3 +310,92 @@ test "with --stems, the reports are those of trees that were combined by hand" (
       == CommandResult { stdout: scores }
   })
 }
+
+// A row of an inventory whose censuses are unevenly spaced. A tree with no dbh is dead.
+data Entry { tag: Stool, round: Round, x: Step, y: Step, dbh: Thousandths? }
+type Round = Int where 0 <= it <= 4
+type Thousandths = Int where 1 <= it <= 40_000
+
+fn Entry.year(self) -> Int { [-3, 1, 2, 5, 13][@round] }
+
+// Each census has a stem of its own, so that any tree may resprout with --stems.
+fn entries_text(entries: [Entry]) -> Text {
+  rows = entries.map(entry => {
+    life = if entry.dbh is some(dbh) { "{dbh}e-3,alive" } else { ",dead" }
+    "{entry.tag.name},{entry.round},{entry.year()},{entry.x},{entry.y},{life}\n"
+  })
+
+  "tag,stem,census,x,y,dbh,status\n" + rows.join("")
+}
+
+// The row that someone would add by hand, or none if this tree wasn't missed in this round.
+fn missed_entry(entries: [Entry], tag: Stool, round: Round) -> Entry? {
+  own = entries.filter(entry => entry.tag == tag).sorted_by(entry => entry.round)
+  if own.any(entry => entry.round == round) { return none }
+  year = (try entries.first_where(entry => entry.round == round)).year()
+  earlier = try own.last_where(entry => entry.round < round)
+  later = try own.first_where(entry => entry.round > round and entry.dbh is not none)
+  (from, to) = (F64(try earlier.dbh), F64(try later.dbh))
+  dbh = from + (to - from) * F64(year - earlier.year()) / F64(later.year() - earlier.year())
+  Entry { ..earlier, round, dbh: dbh.round().to_int(1, 40_000) else panic("it's in between") }
+}
+
+fn missed_entries(entries: [Entry]) -> List<Entry> {
+  var added = List<Entry>()
+  for entry in entries {
+    for round in 0..=4 {
+      added.push_unique(missed_entry(entries, entry.tag, round) else continue)
+    }
+  }
+
+  added
+}
+
+test "with --fill-missed, the reports are those of a file that was filled in by hand" (
+  drawn: List<Entry>,
+  has_stems: Bool,
+  reach: Reach,
+) with scenarios {
+  stem_column: Text? = if has_stems { "stem" } else { none }
+  var entries = List<Entry>()
+  for entry in drawn {
+    _ = inventory.read(entries_text(entries + [entry]), stem_column) catch _ { continue }
+    entries.push(entry)
+  }
+
+  added = missed_entries(entries)
+  options = if has_stems { "--radius {reach} --stems stem" } else { "--radius {reach}" }
+  scenarios.run(main.main, autostart: false, () => {
+    write_file("in", entries_text(entries))
+    write_file("by_hand", entries_text(entries + added))
+    for command in ["neighbors {ground_options}", "moves {ground_options}", "verify"] {
+      expect run_command("{command} in {options} --fill-missed")
+        == CommandResult { stdout: run_command("{command} by_hand {options}").stdout }
+    }
+
+    var scores = ""
+    for at, line in run_command("scores by_hand {options} {ground_options}").stdout.lines() {
+      is_added = added.any(entry => line.starts_with("{entry.year()},{entry.tag.name},"))
+      scores.add("{line},{if at == 0 { "filled" } else if is_added { "yes" } else { "no" }}\n")
+    }
+
+    expect run_command("scores in {options} {ground_options} --fill-missed")
+      == CommandResult { stdout: scores }
+  })
+}
+
+// Generated rows seldom make a tree die, resprout and then get missed, so this tries every story.
+test "a tree is filled in as it would be by hand, whichever censuses find it alive or dead" {
+  var entries = List<Entry>()
+  for round in 0..=4 {
+    entries.push(Entry { tag: :elm, round, x: 0, y: 0, dbh: none })
+    if each(true, false) {
+      entries.push(Entry { tag: :ash, round, x: round, y: 0, dbh: each(none, 3.pow(round)) })
+    }
+  }
+
+  filled = inventory.read(entries_text(entries), "stem", fills_missed: true)
+  by_hand = inventory.read(entries_text(entries + missed_entries(entries)), "stem")
+  expect filled.map(census => census.records.map(record => record.tree))
+    == by_hand.map(census => census.records.map(record => record.tree))
+}
