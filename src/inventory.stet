@@ -210,6 +210,7 @@ spec fn is_record_of(record: Record, own: [Stem]) -> Bool {
     and (record.line, record.tag, record.census) == (first.line, first.tag, first.census)
     and is_tree_of(record.tree, own)
     and record.living_stems == own.count(stem => stem.status != :dead)
+    and not record.is_filled
 }
 
 // Each tag in each census is one tree, which is made of all its stems and no others.
@@ -244,6 +245,7 @@ spec fn is_copy_of(record: Record, stem: Stem) -> Bool {
   (record.line, record.tag, record.census) == (stem.line, stem.tag, stem.census)
     and stem.position == record.tree.position
     and stem.status == record.tree.status
+    and not record.is_filled
 }
 
 spec fn are_copies_of(records: [Record], stems: [Stem]) -> Bool {
@@ -326,6 +328,7 @@ fn into_records(stems: [Stem], has_labels: Bool) -> List<Record> {
   proved require has_labels
     or every stem in stems { stem.label is none and stem.position is not none }
   claim if succeeds { has_no_repeats(stems) and has_no_revivals(stems) }
+  claim if succeeds { missed.are_distinct(result) }
   claim if succeeds and has_labels { are_trees_of(result, stems) }
   claim if succeeds and not has_labels { are_copies_of(result, stems) and trees_stay_dead(result) }
   claim if fails BadRecord { .. } { not (has_no_repeats(stems) and has_no_revivals(stems)) }
@@ -338,6 +341,24 @@ fn into_records(stems: [Stem], has_labels: Bool) -> List<Record> {
 
   // With no labels, each row is a whole tree, and grouping them would only cost time and memory.
   if has_labels { combine(stems) } else { stems.map(stem => record_of([stem])) }
+}
+
+fn with_missed(take records: List<Record>) -> List<Record> {
+  proved require missed.are_distinct(records)
+  claim result == records + missed.estimates(records)
+  claim if trees_stay_dead(records) { trees_stay_dead(result) }
+
+  filled = missed.estimates(records)
+  prove every estimate in filled { estimate.tree.status != :dead }
+  prove if trees_stay_dead(records) {
+    every was in records {
+      every now in filled {
+        if was.tag == now.tag and was.census < now.census { was.tree.status != :dead }
+      }
+    }
+  }
+
+  records + filled
 }
 
 fn read_records(text: Str, stem_column: Text?) -> List<Record> {
@@ -395,9 +416,8 @@ pub fn read(text: Str, stem_column: Text? = none, fills_missed: Bool = false) ->
     }
   }
 
-  var records = read_records(text, stem_column)
-  if fills_missed { records.append(missed.estimates(records)) }
-  into_censuses(records)
+  records = read_records(text, stem_column)
+  into_censuses(if fills_missed { with_missed(records) } else { records })
 }
 
 spec fn stay_dead(earlier: Census, later: Census) -> Bool {

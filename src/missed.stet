@@ -49,21 +49,147 @@ fn estimate(earlier: Record, later: Record, census: Int) -> Record {
   Record { ..earlier, census, tree: Tree { ..earlier.tree, status }, is_filled: true }
 }
 
-// The census numbers that are after one and before another. `numbers` is sorted.
+spec fn is_rising(numbers: [Int]) -> Bool {
+  every a in 0..numbers.size {
+    every b in 0..a { numbers[b] < numbers[a] }
+  }
+}
+
+fn census_numbers(records: [Record]) -> List<Int> {
+  claim is_rising(result)
+  claim every record in records { result.has(record.census) }
+  claim every number in result {
+    any record in records { record.census == number }
+  }
+
+  var numbers = records.map(record => record.census)
+  numbers.sort()
+  numbers.dedup()
+  numbers
+}
+
 fn numbers_between(numbers: [Int], after: Int, before: Int) -> [Int] {
+  proved require is_rising(numbers)
+  claim is_rising(result)
+  claim every number in result { after < number < before and numbers.has(number) }
+  claim every number in numbers {
+    if after < number < before { result.has(number) }
+  }
+
   rest = numbers[numbers.partition_point(number => number <= after)..]
   rest[..rest.partition_point(number => number < before)]
 }
 
+spec fn has_row(records: [Record], tag: Text, census: Int) -> Bool {
+  any record in records { record.tag == tag and record.census == census }
+}
+
+// Whether no tree is twice in one census.
+pub spec fn are_distinct(records: [Record]) -> Bool {
+  every a in 0..records.size {
+    every b in 0..a {
+      records[b].tag != records[a].tag or records[b].census != records[a].census
+    }
+  }
+}
+
+// Whether this census missed a tree, and these are the nearest records on each side in which it's
+// alive. Any record between the two finds it dead, and only after this census.
+spec fn is_missed(records: [Record], census: Int, earlier: Record, later: Record) -> Bool {
+  earlier.tag == later.tag
+    and earlier.census < census < later.census
+    and earlier.tree.status != :dead
+    and later.tree.status != :dead
+    and every other in records {
+      if other.tag == earlier.tag and earlier.census < other.census < later.census {
+        other.census > census and other.tree.status == :dead
+      }
+    }
+}
+
+spec fn is_filled_from(filled: Record, records: [Record]) -> Bool {
+  any earlier in records {
+    any later in records {
+      is_missed(records, filled.census, earlier, later) and is_estimate(filled, earlier, later)
+    }
+  }
+}
+
+// Whether `filled` has this tree in each of these censuses that missed it just after `earlier`.
+spec fn covers(filled: [Record], records: [Record], numbers: [Int], earlier: Record) -> Bool {
+  every later in records {
+    every census in numbers {
+      if is_missed(records, census, earlier, later) { has_row(filled, earlier.tag, census) }
+    }
+  }
+}
+
+spec fn is_history(records: [Record]) -> Bool {
+  every a in 0..records.size {
+    every b in 0..a {
+      records[b].tag == records[a].tag and records[b].census < records[a].census
+    }
+  }
+}
+
+// Whether `own` has all of this tree's records, and no others.
+spec fn is_all_of(own: [Record], records: [Record], tag: Text) -> Bool {
+  (every record in own { record.tag == tag and records.has(record) }) and every record in records {
+    if record.tag == tag { own.has(record) }
+  }
+}
+
+// Each tree's records, in the order of the tags' first ones.
+fn histories_of(records: [Record]) -> Map<Text, List<Record>> {
+  proved require are_distinct(records)
+  claim every record in records { result.has(record.tag) }
+  claim every tag, history in result { is_history(history) and is_all_of(history, records, tag) }
+
+  var histories = Map<Text, List<Record>>()
+  for tag, own in take records.group_by(record => record.tag) {
+    invariant every key, history in histories {
+      is_history(history) and is_all_of(history, records, key)
+    }
+
+    prove are_distinct(own) and is_all_of(own, records, tag)
+    history = own.sorted_by(record => record.census)
+    prove are_distinct(history)
+    prove is_all_of(history, records, tag)
+    prove is_history(history)
+    histories[tag] = history
+  }
+
+  histories
+}
+
 // `history` is one tree's records, and `numbers` is the file's censuses. Both are earliest first.
 fn estimates_for(history: [Record], numbers: [Int]) -> List<Record> {
+  proved require is_history(history), is_rising(numbers)
+  claim every record in result {
+    numbers.has(record.census) and is_filled_from(record, history)
+  }
+
+  claim every earlier in history { covers(result, history, numbers, earlier) }
+  claim are_distinct(result)
+
   var filled = List<Record>()
   for at, earlier in history {
+    invariant are_distinct(filled)
+    invariant every done in filled {
+      any next in history[..min(at + 1, history.size)] { done.census < next.census }
+    }
+
     // A tree that was found dead stays dead until a row shows that it has resprouted.
     if not earlier.tree.is_alive() { continue }
     rest = history[at + 1..]
     later = rest.first_where(record => record.tree.is_alive()) else break
-    for census in numbers_between(numbers, earlier.census, rest[0].census) {
+    gap = numbers_between(numbers, earlier.census, rest[0].census)
+    for step, census in gap {
+      invariant are_distinct(filled)
+      invariant every done in filled {
+        done.census < earlier.census or gap[..step].has(done.census)
+      }
+
       filled.push(estimate(earlier, later, census))
     }
   }
@@ -71,13 +197,114 @@ fn estimates_for(history: [Record], numbers: [Int]) -> List<Record> {
   filled
 }
 
+proof fn others_are_ignored(
+  own: [Record],
+  records: [Record],
+  census: Int,
+  earlier: Record,
+  later: Record,
+) {
+  require is_all_of(own, records, earlier.tag)
+  claim is_missed(own, census, earlier, later) == is_missed(records, census, earlier, later)
+}
+
+proof fn is_filled_from_all(filled: Record, own: [Record], records: [Record], tag: Text) {
+  require is_all_of(own, records, tag), is_filled_from(filled, own)
+  claim filled.tag == tag and is_filled_from(filled, records)
+
+  prove every earlier in own {
+    every later in own {
+      if is_missed(own, filled.census, earlier, later) and is_estimate(filled, earlier, later) {
+        is_filled_from(filled, records)
+      }
+    }
+  } by {
+    others_are_ignored(own, records, filled.census, earlier, later)
+  }
+}
+
+proof fn covers_all(
+  filled: [Record],
+  own: [Record],
+  records: [Record],
+  numbers: [Int],
+  earlier: Record,
+) {
+  require is_all_of(own, records, earlier.tag), covers(filled, own, numbers, earlier)
+  claim covers(filled, records, numbers, earlier)
+}
+
+proof fn still_covers(
+  filled: [Record],
+  found: [Record],
+  records: [Record],
+  numbers: [Int],
+  earlier: Record,
+) {
+  claim if covers(filled, records, numbers, earlier) or covers(found, records, numbers, earlier) {
+    covers(filled + found, records, numbers, earlier)
+  }
+}
+
 // Returns a record for each tree in each census that missed it, in the order of the tags' first
 // records.
 pub fn estimates(records: [Record]) -> List<Record> {
-  numbers = Set.of(records.map(record => record.census)).keys().sorted()
+  proved require are_distinct(records)
+  claim every filled in result { is_filled_from(filled, records) }
+  claim every earlier in records {
+    covers(result, records, records.map(record => record.census), earlier)
+  }
+
+  // No census is made up, and none gets a tree twice, or one that has a row there.
+  claim every filled in result {
+    any record in records { record.census == filled.census }
+  }
+
+  claim are_distinct(result)
+  claim every filled in result { not has_row(records, filled.tag, filled.census) }
+
+  // A tree is never filled in while it's dead, so after a death it takes a row to bring it back.
+  claim every filled in result {
+    every death in records {
+      if death.tag == filled.tag and death.census < filled.census and death.tree.status == :dead {
+        any sprout in records {
+          sprout.tag == death.tag
+            and death.census < sprout.census < filled.census
+            and sprout.tree.status != :dead
+        }
+      }
+    }
+  }
+
+  numbers = census_numbers(records)
   var filled = List<Record>()
-  for _, own in records.group_by(record => record.tag) {
-    filled.append(estimates_for(own.sorted_by(record => record.census), numbers))
+  histories = histories_of(records)
+  for tag, history in histories {
+    invariant every done in filled { is_filled_from(done, records) and numbers.has(done.census) }
+    invariant every done in filled { not _rest.has(done.tag) }
+    invariant are_distinct(filled)
+    invariant every earlier in records {
+      _rest.has(earlier.tag) or covers(filled, records, numbers, earlier)
+    }
+
+    found = estimates_for(history, numbers)
+    prove every each in found { each.tag == tag and is_filled_from(each, records) } by {
+      is_filled_from_all(each, history, records, tag)
+    }
+
+    prove every earlier in history { covers(found, records, numbers, earlier) } by {
+      covers_all(found, history, records, numbers, earlier)
+    }
+
+    prove every earlier in records {
+      if earlier.tag == tag or covers(filled, records, numbers, earlier) {
+        covers(filled + found, records, numbers, earlier)
+      }
+    } by {
+      still_covers(filled, found, records, numbers, earlier)
+    }
+
+    filled.append(found)
   }
 
   filled
