@@ -349,15 +349,6 @@ fn with_missed(take records: List<Record>) -> List<Record> {
   claim if trees_stay_dead(records) { trees_stay_dead(result) }
 
   filled = missed.estimates(records)
-  prove every estimate in filled { estimate.tree.status != :dead }
-  prove if trees_stay_dead(records) {
-    every was in records {
-      every now in filled {
-        if was.tag == now.tag and was.census < now.census { was.tree.status != :dead }
-      }
-    }
-  }
-
   records + filled
 }
 

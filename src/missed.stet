@@ -1,4 +1,6 @@
 // Fills in the trees that a crew overlooked in one census, and found again in a later one.
+part proofs/missed
+
 import ./inventory { Record }
 import ./trees { Centimeters, Diameter, Status, Tree }
 
@@ -139,7 +141,7 @@ spec fn is_all_of(own: [Record], records: [Record], tag: Text) -> Bool {
   }
 }
 
-// Each tree's records, in the order of the tags' first ones.
+// Returns each tree's records, earliest first. The tags are in the order of their first records.
 fn histories_of(records: [Record]) -> Map<Text, List<Record>> {
   proved require are_distinct(records)
   claim every record in records { result.has(record.tag) }
@@ -147,16 +149,8 @@ fn histories_of(records: [Record]) -> Map<Text, List<Record>> {
 
   var histories = Map<Text, List<Record>>()
   for tag, own in take records.group_by(record => record.tag) {
-    invariant every key, history in histories {
-      is_history(history) and is_all_of(history, records, key)
-    }
-
     prove are_distinct(own) and is_all_of(own, records, tag)
-    history = own.sorted_by(record => record.census)
-    prove are_distinct(history)
-    prove is_all_of(history, records, tag)
-    prove is_history(history)
-    histories[tag] = history
+    histories[tag] = own.sorted_by(record => record.census)
   }
 
   histories
@@ -185,7 +179,6 @@ fn estimates_for(history: [Record], numbers: [Int]) -> List<Record> {
     later = rest.first_where(record => record.tree.is_alive()) else break
     gap = numbers_between(numbers, earlier.census, rest[0].census)
     for step, census in gap {
-      invariant are_distinct(filled)
       invariant every done in filled {
         done.census < earlier.census or gap[..step].has(done.census)
       }
@@ -195,55 +188,6 @@ fn estimates_for(history: [Record], numbers: [Int]) -> List<Record> {
   }
 
   filled
-}
-
-proof fn others_are_ignored(
-  own: [Record],
-  records: [Record],
-  census: Int,
-  earlier: Record,
-  later: Record,
-) {
-  require is_all_of(own, records, earlier.tag)
-  claim is_missed(own, census, earlier, later) == is_missed(records, census, earlier, later)
-}
-
-proof fn is_filled_from_all(filled: Record, own: [Record], records: [Record], tag: Text) {
-  require is_all_of(own, records, tag), is_filled_from(filled, own)
-  claim filled.tag == tag and is_filled_from(filled, records)
-
-  prove every earlier in own {
-    every later in own {
-      if is_missed(own, filled.census, earlier, later) and is_estimate(filled, earlier, later) {
-        is_filled_from(filled, records)
-      }
-    }
-  } by {
-    others_are_ignored(own, records, filled.census, earlier, later)
-  }
-}
-
-proof fn covers_all(
-  filled: [Record],
-  own: [Record],
-  records: [Record],
-  numbers: [Int],
-  earlier: Record,
-) {
-  require is_all_of(own, records, earlier.tag), covers(filled, own, numbers, earlier)
-  claim covers(filled, records, numbers, earlier)
-}
-
-proof fn still_covers(
-  filled: [Record],
-  found: [Record],
-  records: [Record],
-  numbers: [Int],
-  earlier: Record,
-) {
-  claim if covers(filled, records, numbers, earlier) or covers(found, records, numbers, earlier) {
-    covers(filled + found, records, numbers, earlier)
-  }
 }
 
 // Returns a record for each tree in each census that missed it, in the order of the tags' first
@@ -280,9 +224,7 @@ pub fn estimates(records: [Record]) -> List<Record> {
   var filled = List<Record>()
   histories = histories_of(records)
   for tag, history in histories {
-    invariant every done in filled { is_filled_from(done, records) and numbers.has(done.census) }
     invariant every done in filled { not _rest.has(done.tag) }
-    invariant are_distinct(filled)
     invariant every earlier in records {
       _rest.has(earlier.tag) or covers(filled, records, numbers, earlier)
     }
