@@ -40,7 +40,7 @@ Build it with `stet release -o out/crowding`, which needs a C compiler. Keep out
 | `scores` | CSV of each living tree's old and new score, mapped share, old and new rank, and change in rank |
 | `neighbors` | CSV of each tree's neighbors, with their distance and what each adds to both scores |
 | `moves` | The trees whose rank changes. `--top N` keeps those in the first N places, before or after |
-| `verify` | Whether the old loop finds the same neighbors and scores on your data. It takes only `--radius` and `--stems` |
+| `verify` | Whether the old loop finds the same neighbors and scores on your data. It takes only `--radius`, `--stems` and `--fill-missed` |
 
     out/crowding scores examples/plot.csv --radius 6 --plot 0,0,30,20 --gap 16,12,30,20
     out/crowding neighbors examples/plot.csv --radius 6 --no-correction
@@ -79,17 +79,47 @@ With `--stems COLUMN`, which all four commands take, each row is one stem, and C
 
 NOTES.md has the rules in full. Four censuses of 250,000 trees with three stems each take about 20 seconds and 1 GB.
 
+## Trees that a crew missed
+A tree with no row in a census is left out of it, which lowers its neighbors' scores. With `--fill-missed`, which all four commands take, it's filled in if it's alive in an earlier census and in a later one. It then competes, and is scored, corrected and ranked, like any living tree.
+
+    $ cat examples/missed.csv
+    tag,census,x,y,dbh,status
+    A,2010,0,10,10,alive
+    B,2010,4,10,22,alive
+    B,2012,4,10,22,alive
+    A,2020,0,10,15,alive
+    B,2020,4,10,30,alive
+
+    $ out/crowding scores examples/missed.csv --radius 4 --plot 0,0,30,20 --fill-missed
+    census,tag,neighbors,old_score,mapped_share,new_score,old_rank,new_rank,rank_change,filled
+    2010,A,1,0.550000,0.500000,1.100000,1,1,0,no
+    2010,B,1,0.113636,1.000000,0.113636,2,2,0,no
+    2012,B,1,0.125000,1.000000,0.125000,2,2,0,no
+    2012,A,1,0.500000,0.500000,1.000000,1,1,0,yes
+    2020,A,1,0.500000,0.500000,1.000000,1,1,0,no
+    2020,B,1,0.125000,1.000000,0.125000,2,2,0,no
+
+**A filled-in diameter is an estimate,** and so are the scores of that tree and its neighbors. It's on the straight line between the nearest census on each side in which the tree is alive, so A gets 11 cm in 2012. The tree stands where it did in the earlier one.
+
+- `scores` gains a last column, `filled`. It marks the filled-in tree, and not its neighbors, whose scores change too.
+- The old score is the old module's for the census with those trees put in, so it can differ from one that was published.
+- With `--stems`, only whole trees are filled in, and keep the earlier census's number of stems. One that was last found dead isn't filled in, even if it resprouts later.
+
+Filling in 15,000 trees among a million rows takes about 40 MB more, and little more time.
+
 ## What's proved
 The proofs start from the rows and options once they've been read, and end at the figures that are handed to the reports.
 
-- **The inventory,** without `--stems`, is refused exactly if a tag is twice in one census, or a tree is alive after a census that found it dead. Otherwise each census is there once, earliest first, with all of its rows and no others.
+- **The inventory,** without `--stems`, is refused exactly if a tag is twice in one census, or a tree is alive after a census that found it dead. Otherwise each census is there once, earliest first, with all of its rows and, unless `--fill-missed` adds some, no others.
 - **With `--stems`,** it's refused exactly if a stem is twice in one census, a stem is alive after a census that found it dead, or a tree is too thick, has no position or has a living stem more than 5 m away. Otherwise each tag in each census is one tree, in the order of their first rows. So a tree's stems never compete with each other.
 - **A combined tree** is alive just if one of its stems is. Its diameter counts each of its own living stems once, and no other stem, and is rounded to the nearest 0.001 cm. It stands at the stem that the rule picks, and the order of the rows changes neither its diameter nor its position. Rows that each have a position, and a tag to themselves in their census, become the same trees as they do without `--stems`, in the same order.
+- **With `--fill-missed`,** a tree is filled in, once, in just those of the file's censuses where it has no row, was alive when last seen, and is alive later. So it's never filled in after a death, until a row shows it alive again. Each census keeps its own trees unchanged and in order, ahead of any that are filled in, so one with nothing filled in hands the same trees to the scoring. The same files are read with it as without.
+- **A filled-in tree** has its diameter on the line between the nearest living ones, to the nearest 0.001 cm with halves up, and never outside those two. It has the earlier one's position, stems and line, and no other tree is marked as filled in.
 - **Gaps.** With the correction on, they're accepted exactly if they're inside the plot and don't overlap. So subtracting them one by one leaves just the mapped ground.
 - **Neighbors.** A living tree's neighbors are exactly the other living trees within the radius, each once, and its count of neighbors is their number. So no tree competes with itself, or with one that is dead in that census.
 - **The old score** is the sum of what the C code answered for that tree and just those neighbors, added in the order of the file and rounded.
 - **The new score** is the old one divided by the mapped share at that tree's position, to the nearest millionth. No score is ever lowered. A tree whose whole neighborhood is mapped keeps its old score, as does every tree when the correction is off. For any other tree, the size of the share is only tested, even that it's below 1.
-- **Every census is scored,** with the `--stems`, the radius and the ground that the options gave. One is only refused for a living tree that is off the map, that has no share, or whose score would be above 9 million million.
+- **Every census is scored,** with the `--stems`, the `--fill-missed`, the radius and the ground that the options gave. One is only refused for a living tree that is off the map, that has no share, or whose score would be above 9 million million.
 - **Ranks.** Every living tree of a census is ranked. Its rank is one more than the number of higher scores, so equal scores tie.
 - **`neighbors`** gets each of a tree's neighbors once, from the largest contribution down. Each has the C code's score for that very pair, and that score divided by the tree's share.
 - **`moves`** picks every tree whose rank changes, within `--top` if it's given, and no other. It picks each once, in the order of the old ranks.
@@ -100,7 +130,8 @@ The proofs start from the rows and options once they've been read, and end at th
 - The mapped share of a tree near unmapped ground. It's compared with measuring rays across generated plots with gaps, and the table above comes from tests. A single tree's new score is still an estimate.
 - What the proofs take as given: that mapped ground is the plot less its gaps, and that a tree with no neighbors has a sum that rounds to 0.
 - Reading the file and the options. That includes finding every row, and telling which tags are the same tree and which labels the same stem. So it's only tested that a whole file's rows are read alike with `--stems` and without.
-- Handing each report its census and `--top`, and printing it, which includes the distances, the changes in rank and the four columns that `--stems` adds. On generated inventories, `scores`, `neighbors` and `moves` are compared with a plain model. With `--stems`, all four commands are compared with what they print for trees that a model combined.
+- Handing each report its census and `--top`, and printing it, which includes the distances, the changes in rank and the columns that `--stems` and `--fill-missed` add. On generated inventories, `scores`, `neighbors` and `moves` are compared with a plain model. With `--stems`, all four commands are compared with what they print for trees that a model combined, and with `--fill-missed`, for a file that a model filled in.
+- The order of the filled-in trees among themselves.
 - That `verify` goes through every census, and exits with 1 for a difference.
 
 All the test data is synthetic.
