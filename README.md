@@ -108,18 +108,19 @@ A tree with no row in a census is left out of it, which lowers its neighbors' sc
 Filling in 15,000 trees among a million rows takes about 40 MB more, and little more time.
 
 ## What's proved
-The proofs start from the rows and options once they've been read, and end at the figures that are handed to the reports.
+The proofs start from the rows and options once they've been read, and end at the figures that are handed to the reports. They cover runs that finish. That the program never crashes is only tested.
 
-- **The inventory,** without `--stems`, is refused exactly if a tag is twice in one census, or a tree is alive after a census that found it dead. Otherwise each census is there once, earliest first, with all of its rows and, unless `--fill-missed` adds some, no others.
-- **With `--stems`,** it's refused exactly if a stem is twice in one census, a stem is alive after a census that found it dead, or a tree is too thick, has no position or has a living stem more than 5 m away. Otherwise each tag in each census is one tree, in the order of their first rows. So a tree's stems never compete with each other.
-- **A combined tree** is alive just if one of its stems is. Its diameter counts each of its own living stems once, and no other stem, and is rounded to the nearest 0.001 cm. It stands at the stem that the rule picks, and the order of the rows changes neither its diameter nor its position. Rows that each have a position, and a tag to themselves in their census, become the same trees as they do without `--stems`, in the same order.
-- **With `--fill-missed`,** a tree is filled in, once, in just those of the file's censuses where it has no row, was alive when last seen, and is alive later. So it's never filled in after a death, until a row shows it alive again. Each census keeps its own trees unchanged and in order, ahead of any that are filled in, so one with nothing filled in hands the same trees to the scoring. The same files are read with it as without.
-- **A filled-in tree** has its diameter on the line between the nearest living ones, to the nearest 0.001 cm with halves up, and never outside those two. It has the earlier one's position, stems and line, and no other tree is marked as filled in.
+- **The inventory,** without `--stems`, is refused exactly if a tag is twice in one census, or a tree is alive after a census that found it dead. Otherwise each row becomes one tree.
+- **With `--stems`,** it's refused exactly if a stem is twice in one census, a stem is alive after a census that found it dead, or a tree is over 10,000 cm thick, has no position or has a living stem more than 5 m away. Otherwise each tag in each census is one tree, in the order of their first rows. So a tree's stems never compete with each other. If every row has a position, and no tag is twice in a census, the trees and their order are the same as without `--stems`.
+- **A combined tree** is alive just if one of its stems is. Its diameter counts each of its own living stems once, and no other stem, and is rounded to the nearest 0.001 cm. It stands at its thickest living stem that has a position, or else at a dead one. The order of the rows changes neither its diameter nor its position.
+- **The censuses** are each there once, earliest first. Each has all of its own trees and, unless `--fill-missed` adds some, no others. The step between making the trees and sorting them into censuses is only tested, so it isn't proved that no tree is lost there.
+- **With `--fill-missed`,** a tree is filled in, once, in just those of the file's censuses where it has no row, was alive when last seen, and is alive later. So it's never filled in after a death, until a row shows it alive again. Each census keeps its own trees unchanged and in order, ahead of any that are filled in. So one with nothing filled in is scored from the same trees as without the option.
+- **A filled-in tree** has its diameter on the line between its nearest living measurements, to the nearest 0.001 cm with halves up, and never outside those two. It keeps the earlier one's position, number of stems and line in the file. No other tree is marked as filled in.
 - **Gaps.** With the correction on, they're accepted exactly if they're inside the plot and don't overlap. So subtracting them one by one leaves just the mapped ground.
-- **Neighbors.** A living tree's neighbors are exactly the other living trees within the radius, each once, and its count of neighbors is their number. So no tree competes with itself, or with one that is dead in that census.
-- **The old score** is the sum of what the C code answered for that tree and just those neighbors, added in the order of the file and rounded.
-- **The new score** is the old one divided by the mapped share at that tree's position, to the nearest millionth. No score is ever lowered. A tree whose whole neighborhood is mapped keeps its old score, as does every tree when the correction is off. For any other tree, the size of the share is only tested, even that it's below 1.
-- **Every census is scored,** with the `--stems`, the `--fill-missed`, the radius and the ground that the options gave. One is only refused for a living tree that is off the map, that has no share, or whose score would be above 9 million million.
+- **Neighbors.** A living tree's neighbors are exactly the other living trees within the radius, each once, and its count of neighbors is their number. So no tree competes with itself, or with one that is dead in that census. Trees are told apart by their tags, so one with a mistyped tag can still compete with its own filled-in copy.
+- **The old score** is the sum of what the C code answered for that tree and just those neighbors, added in the order of the census's trees and rounded.
+- **The new score** is the old one divided by the mapped share at that tree's position, to the nearest millionth. No score is ever lowered. A tree whose whole neighborhood is mapped keeps its old score, as does every tree when the correction is off. For any other tree, the size of the share is only tested, even that it's above 0 and below 1.
+- **Every census is scored,** using the `--stems`, `--fill-missed`, `--radius`, `--plot` and `--gap` that were given. A census is only refused if one of its living trees is off the map, has a mapped share that rounds to 0, or would score above 9 million million.
 - **Ranks.** Every living tree of a census is ranked. Its rank is one more than the number of higher scores, so equal scores tie.
 - **`neighbors`** gets each of a tree's neighbors once, from the largest contribution down. Each has the C code's score for that very pair, and that score divided by the tree's share.
 - **`moves`** picks every tree whose rank changes, within `--top` if it's given, and no other. It picks each once, in the order of the old ranks.
