@@ -36,3 +36,50 @@ Each of these follows NOTES.md or README.md, and exits with 0 and no warning. Th
 Two slips were tried in a copy, and each left every claim proved. README.md now names both gaps.
 - `read_records` dropped the last tree of any file with more than 1,000. No claim ties its answer to the rows.
 - `estimates_for` tried to fill in from a dead tree, so the program panicked on the file of item 5. The claims only cover runs that don't panic.
+
+## 2027-01-07, a second review, of 98e5828
+Two small bugs, both wrong refusals. No score or rank broke a written rule. The code is as it was for the first review, whose bug is still there. This one looked where that one didn't, and left out the check of what's called proved.
+
+### What was tried
+- 2,400 mapped shares, against a numerical integral written for this review. The trees were on, or a millimeter from, borders and corners, among up to eight touching gaps, at radii from 1 mm to 1,000 km. All were right to the last digit.
+- Plots cut from larger random forests, whose maps give the true scores and ranks. Edge trees' new scores were within 1% on average in squares, an L and a 2 m transect. For the ranks, see item 1 below.
+- About 100 ways to write a number, a status, a header or an option, and the line numbers in messages after blank lines and cells of two lines.
+- A release, on README.md's commands and the 16 given cases. It was also run through a link and the PATH, from a folder with an odd name, and with no environment. It was suspended while its file was replaced, read slowly, and ended by four signals, which left no process behind. Killing the C module's process stops the run with 101, and no report.
+- Large radii and many gaps. 190,000 trees among 5,000 gaps took 13 s, and 250,000 at a radius of 30 m took a minute. At 60 m, 50,000 trees took 28 s, and the old loop by itself took 20 s. `verify` still agreed at a radius of 150 m on 20,000 trees, though it needed about 9 GB.
+
+### Bugs
+Both were run with `scores a.csv --radius 6 --no-correction`, and should print `2010,A,0,0.000000,1.000000,0.000000,1,1,0`.
+
+1. **A space beside a quoted cell gets the file refused,** even in a column that isn't read.
+
+       tag, census, x, y, dbh, status, species
+       A, 2010, 0, 0, 10, alive, "oak, red"
+
+   NOTES.md says that spaces and tabs around a cell are dropped, and the file is read once the space before the quote is gone. It exits with 2, and says "an unquoted cell contains a quote, on line 2 (put the whole cell in quotes, and double any quote inside it)". A space after the closing quote, as in `"A" ,2010`, is refused too.
+2. **Two columns with no name are refused if each is a space.** Both lines here end in a space.
+
+       tag, census, x, y, dbh, status, , 
+       A, 2010, 0, 0, 10, alive, , 
+
+   NOTES.md says that whitespace around a column's name is dropped, and that several columns may have no name. The file is read if its header ends in `status,,` or `status, ,`. It exits with 2, and says "two columns have the same name, on line 1".
+
+### For the owner to decide
+Each of these exits with 0 and no warning. Those most likely to hurt come first.
+
+1. **The top of the new ranking can be less right than the old one, even where trees are scattered at random.** That's the part that `moves --top` shows, and README.md warns of false moves only for clumps and planted rows. Take 500 plots of one hectare, cut from random forests with 600 trees a hectare and diameters spread evenly from 10 to 40 cm, at `--radius 6`.
+
+   | Against the larger map | Old ranks | New ranks |
+   |-|-|-|
+   | The most crowded tree is ranked first | 97% of plots | 86% |
+   | Trees that are rightly in the top 10 | 9.5 | 9.2 |
+   | Average error in rank, over all trees | 21 places | 12 |
+
+   Of the 538 trees that the correction moved into a top 10, only 162 belonged there. Another seed, a radius of 10 m, four hectares and a dense stand of mixed sizes gave 27% to 44%. In a 40 m square the top 10 did improve, but first place still got worse. So the ranking as a whole is better, and the scores are right on average, but a published "most crowded tree" that moves may well have been right. Should README.md or `moves` say so?
+2. **A file with several plots is scored as one.** With a column `site`, a 10 cm tree at 10,10 in `north` and a 30 cm tree at 11,10 in `south` are neighbors. The first scores 3.0, where the truth is 0. Only a tag that's in both plots would get the file refused.
+3. **A plot that was enlarged can't be corrected for both sizes in one run.** Say it's 0,0,20,20 in 2010 and 0,0,40,20 in 2015. The smaller `--plot` is refused for 2015's new trees. The larger gives a tree at 20,10 a share of 1 in 2010, where the truth is 0.5. Splitting the file cures that, but `--fill-missed` then loses the censuses that it fills from.
+4. **A stand-in for an unknown position is taken as real.** Two 10 cm trees that are both entered at 0,0 score 10.0, or 40.0 in the plot's corner, and rank first. With `--no-correction`, so do two at -999,-999. A blank or `NA` is refused without `--stems`, which invites such a stand-in.
+5. **`NA` is a tag like any other,** though it's how R writes a missing one. With `--fill-missed`, an untagged 80 cm tree in 2010 and an untagged 2 cm tree 127 m away in 2020 give a 41 cm tree in 2015.
+6. **A tree can move any distance between censuses.** With x typed as 12 and not 21 in 2015, a 40 cm tree takes the score of a 10 cm tree at x = 10 from 0 to 2.0. A stem that's over 5 m from its tree is refused as a likely typo, but this isn't.
+7. **A round plot is only partly corrected,** if it's given as the square around it. In one of 36 m across, at `--radius 6`, the trees that got a correction went from 23% too low to 13% too low.
+8. **A file that's cut short inside its last number is accepted.** If `dbh` is the last column, a final `25` that's cut to `2` is scored as 2 cm. With `status` last, a cut inside a row is refused.
+9. **Two ditto marks still hide a row if a lone CR ends the line between them,** in a file whose other lines end in LF. Under `tag,census,x,y,dbh,status,n`, the rows `A,2010,0,0,10,alive,"` and `B,2010,1,0,20,alive,"` are then read as A alone.
