@@ -573,3 +573,91 @@ test "a message about a filled-in tree names the earlier tree's first row" with 
     expect verified.stdout.lines()[1] == "Census 2: 1 of 2 trees differ, on lines 4"
   })
 }
+
+test "a tag that moves over 5 m isn't filled in, but a tree that shares a spot is" with scenarios {
+  with_tool(() => {
+    write_file(
+      "in",
+      """
+        tag,census,x,y,dbh,status
+        Reused,2010,0,0,80,alive
+        Five,2010,20,0,10,alive
+        Over,2010,40,0,10,alive
+        Twin,2010,60,0,10,alive
+        Other,2010,60,0,20,alive
+        Beside,2010,80,0,10,alive
+        OnSnag,2010,100,0,10,alive
+        Other,2015,60,0,20,alive
+        New,2015,80.001,0,5,alive
+        Snag,2015,100,0,,dead
+        Reused,2020,300,200,2,alive
+        Five,2020,23,4,10,alive
+        Over,2020,43,4.001,10,alive
+        Twin,2020,60,0,10,alive
+        Beside,2020,80,0,10,alive
+        OnSnag,2020,100,0,10,alive
+        """,
+    )
+    expect run_command("scores in --radius 6 --no-correction --fill-missed") == prints("""
+      census,tag,neighbors,old_score,mapped_share,new_score,old_rank,new_rank,rank_change,filled
+      2010,Reused,0,0.000000,1.000000,0.000000,3,3,0,no
+      2010,Five,0,0.000000,1.000000,0.000000,3,3,0,no
+      2010,Over,0,0.000000,1.000000,0.000000,3,3,0,no
+      2010,Twin,1,20.000000,1.000000,20.000000,1,1,0,no
+      2010,Other,1,5.000000,1.000000,5.000000,2,2,0,no
+      2010,Beside,0,0.000000,1.000000,0.000000,3,3,0,no
+      2010,OnSnag,0,0.000000,1.000000,0.000000,3,3,0,no
+      2015,Other,1,5.000000,1.000000,5.000000,3,3,0,no
+      2015,New,1,20.000000,1.000000,20.000000,1,1,0,no
+      2015,Five,0,0.000000,1.000000,0.000000,5,5,0,yes
+      2015,Twin,1,20.000000,1.000000,20.000000,1,1,0,yes
+      2015,Beside,1,5.000000,1.000000,5.000000,3,3,0,yes
+      2015,OnSnag,0,0.000000,1.000000,0.000000,5,5,0,yes
+      2020,Reused,0,0.000000,1.000000,0.000000,1,1,0,no
+      2020,Five,0,0.000000,1.000000,0.000000,1,1,0,no
+      2020,Over,0,0.000000,1.000000,0.000000,1,1,0,no
+      2020,Twin,0,0.000000,1.000000,0.000000,1,1,0,no
+      2020,Beside,0,0.000000,1.000000,0.000000,1,1,0,no
+      2020,OnSnag,0,0.000000,1.000000,0.000000,1,1,0,no
+      """)
+  })
+}
+
+test "a trunk that dies isn't filled in from the shoot that replaces it" with scenarios {
+  with_tool(() => {
+    write_file(
+      "in",
+      """
+        tag,stem,census,x,y,dbh,status
+        Shoot,1,2000,0,0,60,alive
+        Late,1,2000,20,0,60,alive
+        Half,1,2000,40,0,6,alive
+        Half,2,2000,NA,NA,8,alive
+        Relabeled,1,2000,60,0,30,alive
+        B,1,2005,2,0,10,alive
+        Shoot,1,2010,0,0,,dead
+        Shoot,2,2010,0,0,1,alive
+        Late,1,2010,20,0,,dead
+        Half,1,2010,40,0,,dead
+        Half,2,2010,NA,NA,12,alive
+        Relabeled,a,2010,60,0,32,alive
+        Late,2,2015,20,0,1,alive
+        """,
+    )
+    expect run_command("scores in --radius 6 --no-correction --stems stem --fill-missed")
+      == prints("""
+        census,tag,neighbors,old_score,mapped_share,new_score,old_rank,new_rank,rank_change,stems,dbh,x,y,filled
+        2000,Shoot,0,0.000000,1.000000,0.000000,1,1,0,1,60.000,0.000,0.000,no
+        2000,Late,0,0.000000,1.000000,0.000000,1,1,0,1,60.000,20.000,0.000,no
+        2000,Half,0,0.000000,1.000000,0.000000,1,1,0,2,10.000,40.000,0.000,no
+        2000,Relabeled,0,0.000000,1.000000,0.000000,1,1,0,1,30.000,60.000,0.000,no
+        2005,B,0,0.000000,1.000000,0.000000,1,1,0,1,10.000,2.000,0.000,no
+        2005,Half,0,0.000000,1.000000,0.000000,1,1,0,2,11.000,40.000,0.000,yes
+        2005,Relabeled,0,0.000000,1.000000,0.000000,1,1,0,1,31.000,60.000,0.000,yes
+        2010,Shoot,0,0.000000,1.000000,0.000000,1,1,0,1,1.000,0.000,0.000,no
+        2010,Half,0,0.000000,1.000000,0.000000,1,1,0,1,12.000,40.000,0.000,no
+        2010,Relabeled,0,0.000000,1.000000,0.000000,1,1,0,1,32.000,60.000,0.000,no
+        2015,Late,0,0.000000,1.000000,0.000000,1,1,0,1,1.000,20.000,0.000,no
+        """)
+  })
+}
