@@ -95,6 +95,22 @@ pub spec fn are_distinct(records: [Record]) -> Bool {
   }
 }
 
+// Whether a tree has no row in this census, and these are its nearest records on each side.
+spec fn is_absent(records: [Record], census: Int, earlier: Record, later: Record) -> Bool {
+  earlier.tag == later.tag and earlier.census < census < later.census and every other in records {
+    if other.tag == earlier.tag {
+      other.census <= earlier.census or other.census >= later.census
+    }
+  }
+}
+
+spec fn are_alive_and_near(earlier: Record, later: Record) -> Bool {
+  (from, to) = (earlier.tree.position, later.tree.position)
+  earlier.tree.status != :dead
+    and later.tree.status != :dead
+    and (to.x - from.x) * (to.x - from.x) + (to.y - from.y) * (to.y - from.y) <= 5000 * 5000
+}
+
 // Whether this census missed a tree, and these are the nearest records on each side in which it's
 // alive. Any record between the two finds it dead, and only after this census.
 spec fn is_missed(records: [Record], census: Int, earlier: Record, later: Record) -> Bool {
@@ -215,6 +231,17 @@ pub fn estimates(records: [Record]) -> List<Record> {
           sprout.tag == death.tag
             and death.census < sprout.census < filled.census
             and sprout.tree.status != :dead
+        }
+      }
+    }
+  }
+
+  // The rows that are nearest to a filled-in tree both find it alive, and within 5 m of each other.
+  claim every filled in result {
+    every earlier in records {
+      every later in records {
+        if earlier.tag == filled.tag and is_absent(records, filled.census, earlier, later) {
+          are_alive_and_near(earlier, later)
         }
       }
     }

@@ -1,3 +1,4 @@
+import ./inventory
 import ./samples { dead, living, one_stem }
 
 fn measured(census: Int, diameter: Diameter) -> Record {
@@ -66,4 +67,93 @@ test "only the file's own censuses are filled in" {
 test "a tree that resprouts is filled in until it's found dead, and again once it's back" {
   expect filled_in([measured(1, 50), found_dead(3), measured(5, 10), measured(7, 12)])
     == [(2, 40), (6, 11)]
+}
+
+// Middle is exactly 5 m from corner, and beyond is a millimeter further.
+table Spot | x: Int | y: Int {
+  corner   | 0      | 0
+  middle   | 3000   | 4000
+  beyond   | 3000   | 4001
+}
+
+// What a census found of one tree's two stems, which are labeled by their index.
+data Visit { spot: Spot, stems: [Finding; 2] }
+type Finding = no_row | alive | dead
+
+// Three trees in five censuses. They're tagged and numbered by their index.
+type Survey = [[Visit?; 5]; 3]
+
+fn Visit.has_row(self) -> Bool { @stems.any(stem => stem != :no_row) }
+
+// Leaves out any row that would bring a dead stem back, and without labels, the second stem's.
+fn acceptable(take survey: Survey, has_labels: Bool) -> Survey {
+  for edit visits in survey {
+    var has_died = [false, false]
+    for edit drawn in visits {
+      edit visit = drawn else continue
+      for label, edit stem in visit.stems {
+        if (stem is :alive and has_died[label]) or (label > 0 and not has_labels) { stem = :no_row }
+        if stem is :dead { has_died[label] = true }
+      }
+
+      if not visit.has_row() { drawn = none }
+    }
+  }
+
+  survey
+}
+
+// A stump makes sure that the file has every census.
+fn survey_text(survey: Survey) -> Text {
+  var text = "tag,stem,census,x,y,dbh,status\n"
+  for census in reverse 0..5 {
+    text.add("stump,0,{census},9,9,,dead\n")
+    for tag, visits in survey {
+      Visit { spot, stems } = visits[census] else continue
+      for label, stem in stems {
+        if stem is :no_row { continue }
+        text.add("{tag},{label},{census},{spot.x}e-3,{spot.y}e-3,10,{stem.name}\n")
+      }
+    }
+  }
+
+  text
+}
+
+// README.md's rules, one at a time.
+fn should_fill(survey: Survey, tag: Int, census: Int) -> Bool {
+  visits = survey[tag]
+  if visits[census] is not none { return false }
+  start = visits[..census].find_last_where(visit => visit is not none) else return false
+  earlier = visits[start] else return false
+  later = visits[census..].filter_map(visit => visit).first() else return false
+  if not earlier.stems.has(:alive) or not later.stems.has(:alive) { return false }
+
+  (dx, dy) = (later.spot.x - earlier.spot.x, later.spot.y - earlier.spot.y)
+  if dx * dx + dy * dy > 25_000_000 { return false }
+
+  not [0, 1].all(label => earlier.stems[label] != :alive or later.stems[label] == :dead)
+}
+
+fn expect_rules_are_followed(drawn: Survey, has_labels: Bool) {
+  survey = acceptable(drawn, has_labels)
+  stem_column: Text? = if has_labels { "stem" } else { none }
+  for census in inventory.read(survey_text(survey), stem_column, fills_missed: true) {
+    filled = census.records.filter(record => record.is_filled).map(record => record.tag)
+    expected = [0, 1, 2].filter(tag => should_fill(survey, tag, census.number))
+    expect filled.sorted() == expected.map(tag => "{tag}")
+  }
+}
+
+test "just the trees that the rules allow are filled in" (survey: Survey, has_labels: Bool) {
+  expect_rules_are_followed(survey, has_labels)
+}
+
+// The stems of another tree, and those of a later census, have the same labels.
+test "only the tree's own stems, in the nearest two censuses, say whether it's one trunk" {
+  earlier = Visit { spot: :corner, stems: [each(Finding.all), each(Finding.all)] }
+  later = Visit { spot: :corner, stems: [each(Finding.all), each(Finding.all)] }
+  other = Visit { spot: :beyond, stems: each([:alive, :dead], [:dead, :alive], [:dead, :dead]) }
+  survey: Survey = [[earlier, none, later, none, other], [other; 5], [none; 5]]
+  expect_rules_are_followed(survey, has_labels: true)
 }
