@@ -1,10 +1,5 @@
 # Notes
 
-## Open questions
-Both are about a tree that dies and resprouts, so they need `--stems` and `--fill-missed` together.
-1. A tree is alive in 2000, found dead in 2005, has no row in 2010, and has resprouted by 2015. Should it be filled in for 2010? By the ticket's words it was missed, but rule 3 says that it stays dead until it resprouts, and no row shows that before 2015. Rule 3 is kept, so it isn't filled in.
-2. A tree is alive in 2000, has no row in 2005, is found dead in 2010, and has resprouted by 2015. Should it be filled in for 2005? Nothing says that it was dead yet, so it is, from 2000 and 2015, as the ticket says. But that line runs from the old trunk to a new shoot, and a tree that never resprouts isn't filled in at all.
-
 ## Rules that must always hold
 1. With the edge correction off, each tree has exactly the neighbors and the score that the old module gives it. With `--stems`, that's what it gives the combined trees, and with `--fill-missed`, what it gives the census with the missed trees put in.
 2. A tree never competes with itself, and its stems never compete with each other.
@@ -18,6 +13,7 @@ Both are about a tree that dies and resprouts, so they need `--stems` and `--fil
 10. Filling in never changes or repeats a tree that has a row in that census.
 11. A filled-in diameter is never outside the two that it comes from.
 12. A census in which nothing is filled in keeps its neighbors, scores and ranks.
+13. A tree is never filled in next to a death, or between positions over 5 m apart.
 
 ## Other rules
 - The published rankings are taken to be the old module's, of all the living trees of one census. No published table is read.
@@ -56,9 +52,9 @@ With `--stems COLUMN`:
 - A refusal about a stem names its line. A message about a whole tree names its first row in that census.
 
 With `--fill-missed`:
-- A tree is filled in where it has no row in one of the file's censuses, is alive in the last census before that in which it has a row, and is alive in a later one. A census that only has dead trees is one of the file's too.
-- Its diameter is on the straight line between those of the nearest census on each side in which it's alive, by census number. It's rounded to the nearest 0.001 cm, with halves up, whether the tree grew or shrank.
+- A tree is filled in where it has no row in one of the file's censuses, but has one on each side, unless one of README.md's rules leaves it out. That gives no warning. A census that only has dead trees is one of the file's too.
+- Its diameter is on the straight line between those of the nearest census on each side in which it has a row, by census number. It's rounded to the nearest 0.001 cm, with halves up, whether the tree grew or shrank.
 - Its position, its number of stems and the line that a message names are the earlier census's.
 - Filled-in trees come after the census's own, in the order of their tags' first rows in the whole file, living or dead. `moves` and `verify` count them.
-- With `--stems`, this goes by the combined trees, so a tree with any row in a census isn't filled in there, and nor are its missing stems.
+- With `--stems`, this goes by the combined trees, so a tree with any row in a census isn't filled in there, and nor are its missing stems. A stem that has no row in the later census isn't taken for dead, so a tree whose stems were relabeled is filled in.
 - `scores` ends with `filled`, which is `yes` or `no`, after any columns of `--stems`. The other reports don't mark a filled-in tree.

@@ -80,7 +80,7 @@ With `--stems COLUMN`, which all four commands take, each row is one stem, and C
 NOTES.md has the rules in full. Four censuses of 250,000 trees with three stems each take about 20 seconds and 1 GB.
 
 ## Trees that a crew missed
-A tree with no row in a census is left out of it, which lowers its neighbors' scores. With `--fill-missed`, which all four commands take, it's filled in if it's alive in an earlier census and in a later one. It then competes, and is scored, corrected and ranked, like any living tree.
+A tree with no row in a census is left out of it, which lowers its neighbors' scores. With `--fill-missed`, which all four commands take, it's filled in from the nearest census on each side in which it has a row. It then competes, and is scored, corrected and ranked, like any living tree.
 
     $ cat examples/missed.csv
     tag,census,x,y,dbh,status
@@ -99,11 +99,19 @@ A tree with no row in a census is left out of it, which lowers its neighbors' sc
     2020,A,1,0.500000,0.500000,1.000000,1,1,0,no
     2020,B,1,0.125000,1.000000,0.125000,2,2,0,no
 
-**A filled-in diameter is an estimate,** and so are the scores of that tree and its neighbors. It's on the straight line between the nearest census on each side in which the tree is alive, so A gets 11 cm in 2012. The tree stands where it did in the earlier one.
+**A filled-in diameter is an estimate,** and so are the scores of that tree and its neighbors. It's on the straight line between those two censuses, so A gets 11 cm in 2012. The tree stands where it did in the earlier one.
 
+A tree isn't filled in, and is left out of that census with no warning, if:
+- it's dead in either of the two;
+- its two positions are more than 5 m apart, as when a tag is reused; or
+- with `--stems`, every stem that's alive in the earlier one has a row as dead in the later one, as when a shoot replaces the trunk.
+
+**These rules are guesses,** so they can leave out a tree that was there, or fill in one that wasn't. With `--stems`, the positions are the combined trees'.
+
+Also:
 - `scores` gains a last column, `filled`. It marks the filled-in tree, and not its neighbors, whose scores change too.
 - The old score is the old module's for the census with those trees put in, so it can differ from one that was published.
-- With `--stems`, only whole trees are filled in, and keep the earlier census's number of stems. One that was last found dead isn't filled in, even if it resprouts later.
+- With `--stems`, only whole trees are filled in, and keep the earlier census's number of stems.
 
 Filling in 15,000 trees among a million rows takes about 40 MB more, and little more time.
 

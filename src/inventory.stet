@@ -343,17 +343,22 @@ fn into_records(stems: [Stem], has_labels: Bool) -> List<Record> {
   if has_labels { combine(stems) } else { stems.map(stem => record_of([stem])) }
 }
 
-fn with_missed(take records: List<Record>) -> List<Record> {
+fn with_missed(take records: List<Record>, stems: [Stem]) -> List<Record> {
   proved require missed.are_distinct(records)
-  claim result == records + missed.estimates(records)
+  claim result == records + missed.estimates(records, stems)
   claim if trees_stay_dead(records) { trees_stay_dead(result) }
 
-  filled = missed.estimates(records)
+  filled = missed.estimates(records, stems)
   records + filled
 }
 
-fn read_records(text: Str, stem_column: Text?) -> List<Record> {
-  into_records(read_stems(text, stem_column), stem_column is not none)
+fn read_records(text: Str, stem_column: Text?, fills_missed: Bool) -> List<Record> {
+  var stems = read_stems(text, stem_column)
+  records = into_records(stems, stem_column is not none)
+
+  // Rows with no labels say no more than their records, and filling in needs their memory.
+  if stem_column is none { stems = [] }
+  if fills_missed { with_missed(records, stems) } else { records }
 }
 
 // Each census that has a tree is listed once, earliest first, with just its own trees.
@@ -391,13 +396,16 @@ pub fn read(text: Str, stem_column: Text? = none, fills_missed: Bool = false) ->
     }
   }
 
-  claim if read_records(text, stem_column) returns records {
-    succeeds
-      and if fills_missed {
-        are_censuses_of(result, records + missed.estimates(records))
-      } else {
-        are_censuses_of(result, records)
-      }
+  claim if read_stems(text, stem_column) returns stems {
+    if into_records(stems, stem_column is not none) returns records {
+      succeeds
+        and if fills_missed {
+          labeled = if stem_column is none { stems[..0] } else { stems }
+          are_censuses_of(result, records + missed.estimates(records, labeled))
+        } else {
+          are_censuses_of(result, records)
+        }
+    }
   }
 
   // Without stems, a tree that one census found dead is never alive in a later one.
@@ -407,8 +415,7 @@ pub fn read(text: Str, stem_column: Text? = none, fills_missed: Bool = false) ->
     }
   }
 
-  records = read_records(text, stem_column)
-  into_censuses(if fills_missed { with_missed(records) } else { records })
+  into_censuses(read_records(text, stem_column, fills_missed))
 }
 
 spec fn stay_dead(earlier: Census, later: Census) -> Bool {

@@ -1,8 +1,10 @@
 // Fills in the trees that a crew overlooked in one census, and found again in a later one.
-part proofs/missed
-
 import ./inventory { Record }
-import ./trees { Centimeters, Diameter, Status, Tree }
+import ./stems { Stem }
+import ./trees { Centimeters, Diameter, Status, Tree, is_in_reach }
+
+// How far apart a missed tree's two positions may be, in millimeters.
+const max_shift = 5000
 
 fn diameter_of(record: Record) -> Diameter {
   :alive(diameter) = record.tree.status else panic("a tree is only filled in from living ones")
@@ -111,35 +113,34 @@ spec fn are_alive_and_near(earlier: Record, later: Record) -> Bool {
     and (to.x - from.x) * (to.x - from.x) + (to.y - from.y) * (to.y - from.y) <= 5000 * 5000
 }
 
-// Whether this census missed a tree, and these are the nearest records on each side in which it's
-// alive. Any record between the two finds it dead, and only after this census.
-spec fn is_missed(records: [Record], census: Int, earlier: Record, later: Record) -> Bool {
-  earlier.tag == later.tag
-    and earlier.census < census < later.census
-    and earlier.tree.status != :dead
-    and later.tree.status != :dead
-    and every other in records {
-      if other.tag == earlier.tag and earlier.census < other.census < later.census {
-        other.census > census and other.tree.status == :dead
-      }
-    }
-}
-
-spec fn is_filled_from(filled: Record, records: [Record]) -> Bool {
-  any earlier in records {
-    any later in records {
-      is_missed(records, filled.census, earlier, later) and is_estimate(filled, earlier, later)
-    }
+spec fn is_found_dead(stems: [Stem], stem: Stem, census: Int) -> Bool {
+  any row in stems {
+    row.tag == stem.tag and row.label == stem.label and row.census == census and row.status == :dead
   }
 }
 
-// Whether `filled` has this tree in each of these censuses that missed it just after `earlier`.
-spec fn covers(filled: [Record], records: [Record], numbers: [Int], earlier: Record) -> Bool {
-  every later in records {
-    every census in numbers {
-      if is_missed(records, census, earlier, later) { has_row(filled, earlier.tag, census) }
-    }
+spec fn is_alive_in(stem: Stem, record: Record) -> Bool {
+  stem.tag == record.tag and stem.census == record.census and stem.status != :dead
+}
+
+// Whether the earlier record has living stems, and each has a row as dead in the later one.
+spec fn loses_every_stem(stems: [Stem], earlier: Record, later: Record) -> Bool {
+  (any stem in stems { is_alive_in(stem, earlier) }) and every stem in stems {
+    if is_alive_in(stem, earlier) { is_found_dead(stems, stem, later.census) }
   }
+}
+
+// Whether the tree of these two records is to be filled in at this census.
+spec fn is_missed(
+  records: [Record],
+  stems: [Stem],
+  census: Int,
+  earlier: Record,
+  later: Record,
+) -> Bool {
+  is_absent(records, census, earlier, later)
+    and are_alive_and_near(earlier, later)
+    and not loses_every_stem(stems, earlier, later)
 }
 
 spec fn is_history(records: [Record]) -> Bool {
@@ -172,47 +173,74 @@ fn histories_of(records: [Record]) -> Map<Text, List<Record>> {
   histories
 }
 
-// `history` is one tree's records, and `numbers` is the file's censuses. Both are earliest first.
-fn estimates_for(history: [Record], numbers: [Int]) -> List<Record> {
-  proved require is_history(history), is_rising(numbers)
-  claim every record in result {
-    numbers.has(record.census) and is_filled_from(record, history)
-  }
+// Two records of one tree, with none of its own in between.
+data Absence { earlier: Record, later: Record }
 
-  claim every earlier in history { covers(result, history, numbers, earlier) }
-  claim are_distinct(result)
+// Returns those that skip a census, in the order of the tags' first records. `numbers` is the
+// file's censuses, earliest first.
+fn absences_in(records: [Record], numbers: [Int]) -> List<Absence> {
+  proved require are_distinct(records), is_rising(numbers)
 
-  var filled = List<Record>()
-  for at, earlier in history {
-    invariant are_distinct(filled)
-    invariant every done in filled {
-      any next in history[..min(at + 1, history.size)] { done.census < next.census }
-    }
-
-    // A tree that was found dead stays dead until a row shows that it has resprouted.
-    if not earlier.tree.is_alive() { continue }
-    rest = history[at + 1..]
-    later = rest.first_where(record => record.tree.is_alive()) else break
-    gap = numbers_between(numbers, earlier.census, rest[0].census)
-    for step, census in gap {
-      invariant every done in filled {
-        done.census < earlier.census or gap[..step].has(done.census)
-      }
-
-      filled.push(estimate(earlier, later, census))
+  var absences = List<Absence>()
+  for _, history in histories_of(records) {
+    for at in 1..history.size {
+      earlier = history[at - 1]
+      later = history[at]
+      if numbers_between(numbers, earlier.census, later.census).is_empty() { continue }
+      absences.push(Absence { earlier, later })
     }
   }
 
-  filled
+  absences
+}
+
+// The stems of each tag in each census.
+type StemsByTree = Map<(Text, Int), List<Stem>>
+
+// Leaves out the trees that are never absent, which are nearly all of them.
+fn stems_by_tree(absences: [Absence], stems: [Stem]) -> StemsByTree {
+  tags = Set.of(absences.map(absence => absence.earlier.tag))
+  stems.filter(stem => tags.has(stem.tag)).group_by(stem => (stem.tag, stem.census))
+}
+
+fn Absence.outlasts_every_stem(self, stems: StemsByTree) -> Bool {
+  before = stems.get((@earlier.tag, @earlier.census)) else return false
+  after = stems.get((@later.tag, @later.census)) else return false
+  living = before.filter(stem => stem.is_alive())
+  dead_labels = Set.of(after.filter(stem => not stem.is_alive()).map(stem => stem.label))
+  not living.is_empty() and living.all(stem => dead_labels.has(stem.label))
+}
+
+// Whether both records could be of one living trunk. A tag may be reused somewhere else, and a tree
+// may resprout after all its stems have died.
+fn Absence.is_of_one_trunk(self, stems: StemsByTree) -> Bool {
+  @earlier.tree.is_alive()
+    and @later.tree.is_alive()
+    and is_in_reach(@earlier.tree.position, @later.tree.position, max_shift)
+    and not @outlasts_every_stem(stems)
 }
 
 // Returns a record for each tree in each census that missed it, in the order of the tags' first
-// records.
-pub fn estimates(records: [Record]) -> List<Record> {
+// records. `stems` is the rows that they were combined from, or empty if each row is a whole tree.
+pub fn estimates(records: [Record], stems: [Stem]) -> List<Record> {
   proved require are_distinct(records)
-  claim every filled in result { is_filled_from(filled, records) }
+  claim every filled in result {
+    any earlier in records {
+      any later in records {
+        is_missed(records, stems, filled.census, earlier, later)
+          and is_estimate(filled, earlier, later)
+      }
+    }
+  }
+
   claim every earlier in records {
-    covers(result, records, records.map(record => record.census), earlier)
+    every later in records {
+      every other in records {
+        if is_missed(records, stems, other.census, earlier, later) {
+          has_row(result, earlier.tag, other.census)
+        }
+      }
+    }
   }
 
   // No census is made up, and none gets a tree twice, or one that has a row there.
@@ -248,32 +276,15 @@ pub fn estimates(records: [Record]) -> List<Record> {
   }
 
   numbers = census_numbers(records)
+  absences = absences_in(records, numbers)
+  own_stems = stems_by_tree(absences, stems)
   var filled = List<Record>()
-  histories = histories_of(records)
-  for tag, history in histories {
-    invariant every done in filled { not _rest.has(done.tag) }
-    invariant every earlier in records {
-      _rest.has(earlier.tag) or covers(filled, records, numbers, earlier)
+  for absence in absences {
+    if not absence.is_of_one_trunk(own_stems) { continue }
+    Absence { earlier, later } = absence
+    for census in numbers_between(numbers, earlier.census, later.census) {
+      filled.push(estimate(earlier, later, census))
     }
-
-    found = estimates_for(history, numbers)
-    prove every each in found { each.tag == tag and is_filled_from(each, records) } by {
-      is_filled_from_all(each, history, records, tag)
-    }
-
-    prove every earlier in history { covers(found, records, numbers, earlier) } by {
-      covers_all(found, history, records, numbers, earlier)
-    }
-
-    prove every earlier in records {
-      if earlier.tag == tag or covers(filled, records, numbers, earlier) {
-        covers(filled + found, records, numbers, earlier)
-      }
-    } by {
-      still_covers(filled, found, records, numbers, earlier)
-    }
-
-    filled.append(found)
   }
 
   filled

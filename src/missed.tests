@@ -44,7 +44,7 @@ fn found_dead(census: Int) -> Record { one_stem(2, "a", census, dead(0, 0)) }
 // The census and diameter of each estimate for one tree, in a file with the censuses 1 to 7.
 fn filled_in(history: [Record]) -> List<(Int, Diameter)> {
   stumps = List.filled_by(7, at => one_stem(9, "stump", 7 - at, dead(0, 0)))
-  estimates(history + stumps).map(record => (record.census, diameter_of(record)))
+  estimates(history + stumps, []).map(record => (record.census, diameter_of(record)))
 }
 
 test "each gap is filled in from the nearest census on each side, whatever the order of the rows" {
@@ -60,13 +60,12 @@ test "a tree isn't filled in before it's first alive, or after it's last alive" 
 }
 
 test "only the file's own censuses are filled in" {
-  expect estimates([measured(1, 10), measured(9, 10)]).is_empty()
-  expect estimates([]).is_empty()
+  expect estimates([measured(1, 10), measured(9, 10)], []).is_empty()
+  expect estimates([], []).is_empty()
 }
 
-test "a tree that resprouts is filled in until it's found dead, and again once it's back" {
-  expect filled_in([measured(1, 50), found_dead(3), measured(5, 10), measured(7, 12)])
-    == [(2, 40), (6, 11)]
+test "a tree that resprouts isn't filled in on either side of its death, but is once it's back" {
+  expect filled_in([measured(1, 50), found_dead(3), measured(5, 10), measured(7, 12)]) == [(6, 11)]
 }
 
 // Middle is exactly 5 m from corner, and beyond is a millimeter further.

@@ -334,7 +334,8 @@ fn missed_entry(entries: [Entry], tag: Stool, round: Round) -> Entry? {
   if own.any(entry => entry.round == round) { return none }
   year = (try entries.first_where(entry => entry.round == round)).year()
   earlier = try own.last_where(entry => entry.round < round)
-  later = try own.first_where(entry => entry.round > round and entry.dbh is not none)
+  later = try own.first_where(entry => entry.round > round)
+  if (later.x - earlier.x).pow(2) + (later.y - earlier.y).pow(2) > 25 { return none }
   (from, to) = (F64(try earlier.dbh), F64(try later.dbh))
   dbh = from + (to - from) * F64(year - earlier.year()) / F64(later.year() - earlier.year())
   Entry { ..earlier, round, dbh: dbh.round().to_int(1, 40_000) else panic("it's in between") }
