@@ -661,3 +661,29 @@ test "a trunk that dies isn't filled in from the shoot that replaces it" with sc
         """)
   })
 }
+
+test "a tree isn't filled in on top of itself under a mistyped tag" with scenarios {
+  with_tool(() => {
+    write_file(
+      "in",
+      """
+        tag,census,x,y,dbh,status
+        007,2010,0,0,10,alive
+        B,2010,4,0,22,alive
+        7,2015,0,0,11,alive
+        B,2015,4,0,22,alive
+        007,2020,0,0,12,alive
+        B,2020,4,0,22,alive
+        """,
+    )
+    expect run_command("scores in --radius 6 --no-correction --fill-missed") == prints("""
+      census,tag,neighbors,old_score,mapped_share,new_score,old_rank,new_rank,rank_change,filled
+      2010,007,1,0.550000,1.000000,0.550000,1,1,0,no
+      2010,B,1,0.113636,1.000000,0.113636,2,2,0,no
+      2015,7,1,0.500000,1.000000,0.500000,1,1,0,no
+      2015,B,1,0.125000,1.000000,0.125000,2,2,0,no
+      2020,007,1,0.458333,1.000000,0.458333,1,1,0,no
+      2020,B,1,0.136364,1.000000,0.136364,2,2,0,no
+      """)
+  })
+}
