@@ -275,6 +275,23 @@ pub fn estimates(records: [Record], stems: [Stem]) -> List<Record> {
     }
   }
 
+  // A filled-in tree only shares its spot with a living one that its earlier census had too.
+  claim every filled in result {
+    every other in records {
+      if other.census == filled.census
+          and other.tree.position == filled.tree.position
+          and other.tree.status != :dead {
+        every earlier in records {
+          every later in records {
+            if earlier.tag == filled.tag and is_absent(records, filled.census, earlier, later) {
+              has_row(records, other.tag, earlier.census)
+            }
+          }
+        }
+      }
+    }
+  }
+
   numbers = census_numbers(records)
   absences = absences_in(records, numbers)
   own_stems = stems_by_tree(absences, stems)

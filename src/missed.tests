@@ -131,7 +131,12 @@ fn should_fill(survey: Survey, tag: Int, census: Int) -> Bool {
   (dx, dy) = (later.spot.x - earlier.spot.x, later.spot.y - earlier.spot.y)
   if dx * dx + dy * dy > 25_000_000 { return false }
 
-  not [0, 1].all(label => earlier.stems[label] != :alive or later.stems[label] == :dead)
+  if [0, 1].all(label => earlier.stems[label] != :alive or later.stems[label] == :dead) {
+    return false
+  }
+
+  newcomers = survey.filter(other => other[start] is none).filter_map(other => other[census])
+  not newcomers.any(visit => visit.spot == earlier.spot and visit.stems.has(:alive))
 }
 
 fn expect_rules_are_followed(drawn: Survey, has_labels: Bool) {
@@ -154,5 +159,22 @@ test "only the tree's own stems, in the nearest two censuses, say whether it's o
   later = Visit { spot: :corner, stems: [each(Finding.all), each(Finding.all)] }
   other = Visit { spot: :beyond, stems: each([:alive, :dead], [:dead, :alive], [:dead, :dead]) }
   survey: Survey = [[earlier, none, later, none, other], [other; 5], [none; 5]]
+  expect_rules_are_followed(survey, has_labels: true)
+}
+
+// The missed tree is absent from two censuses, and is found again somewhere else.
+test "only a living newcomer on its very spot keeps a tree out, and only of that census" {
+  standing = Visit { spot: :middle, stems: [:alive, :no_row] }
+  fallen = Visit { spot: :middle, stems: [:no_row, :dead] }
+  beside = Visit { ..standing, spot: :beyond }
+  findings: List<Visit?> = [none, standing, fallen, beside]
+  other: [Visit?; 5] = [
+    each(none, standing),
+    each(findings),
+    each(findings),
+    each(findings),
+    beside,
+  ]
+  survey: Survey = [[standing, standing, none, none, beside], other, [none; 5]]
   expect_rules_are_followed(survey, has_labels: true)
 }

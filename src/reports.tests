@@ -336,6 +336,12 @@ fn missed_entry(entries: [Entry], tag: Stool, round: Round) -> Entry? {
   earlier = try own.last_where(entry => entry.round < round)
   later = try own.first_where(entry => entry.round > round)
   if (later.x - earlier.x).pow(2) + (later.y - earlier.y).pow(2) > 25 { return none }
+  for other in entries {
+    is_new = not entries.any(entry => entry.tag == other.tag and entry.round == earlier.round)
+    is_there = (other.round, other.x, other.y) == (round, earlier.x, earlier.y)
+    if is_new and is_there and other.dbh is not none { return none }
+  }
+
   (from, to) = (F64(try earlier.dbh), F64(try later.dbh))
   dbh = from + (to - from) * F64(year - earlier.year()) / F64(later.year() - earlier.year())
   Entry { ..earlier, round, dbh: dbh.round().to_int(1, 40_000) else panic("it's in between") }
