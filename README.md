@@ -103,10 +103,11 @@ A tree with no row in a census is left out of it, which lowers its neighbors' sc
 
 A tree isn't filled in, and is left out of that census with no warning, if:
 - it's dead in either of the two;
-- its two positions are more than 5 m apart, as when a tag is reused; or
-- with `--stems`, every stem that's alive in the earlier one has a row as dead in the later one, as when a shoot replaces the trunk.
+- its two positions are more than 5 m apart, as when a tag is reused;
+- with `--stems`, every stem that's alive in the earlier one has a row as dead in the later one, as when a shoot replaces the trunk; or
+- that census has a newcomer alive at exactly the position where it would go, as when `007` was saved as `7`. A newcomer is a tree with no row in the earlier of the two censuses. Trees that both have rows there are different trees, and may share a spot.
 
-**These rules are guesses,** so they can leave out a tree that was there, or fill in one that wasn't. With `--stems`, the positions are the combined trees'.
+**These rules are guesses,** so they can leave out a tree that was there, or fill in one that wasn't. A mistyped tag at a slightly different position still counts twice. With `--stems`, the positions are the combined trees'.
 
 Also:
 - `scores` gains a last column, `filled`. It marks the filled-in tree, and not its neighbors, whose scores change too.

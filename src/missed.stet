@@ -1,7 +1,7 @@
 // Fills in the trees that a crew overlooked in one census, and found again in a later one.
 import ./inventory { Record }
 import ./stems { Stem }
-import ./trees { Centimeters, Diameter, Status, Tree, is_in_reach }
+import ./trees { Centimeters, Diameter, Point, Status, Tree, is_in_reach }
 
 // How far apart a missed tree's two positions may be, in millimeters.
 const max_shift = 5000
@@ -130,6 +130,16 @@ spec fn loses_every_stem(stems: [Stem], earlier: Record, later: Record) -> Bool 
   }
 }
 
+// Whether a tree with no row in the earlier record's census is alive on its spot in this one.
+spec fn has_newcomer(records: [Record], census: Int, earlier: Record) -> Bool {
+  any other in records {
+    other.census == census
+      and other.tree.position == earlier.tree.position
+      and other.tree.status != :dead
+      and not has_row(records, other.tag, earlier.census)
+  }
+}
+
 // Whether the tree of these two records is to be filled in at this census.
 spec fn is_missed(
   records: [Record],
@@ -141,6 +151,7 @@ spec fn is_missed(
   is_absent(records, census, earlier, later)
     and are_alive_and_near(earlier, later)
     and not loses_every_stem(stems, earlier, later)
+    and not has_newcomer(records, census, earlier)
 }
 
 spec fn is_history(records: [Record]) -> Bool {
@@ -220,6 +231,29 @@ fn Absence.is_of_one_trunk(self, stems: StemsByTree) -> Bool {
     and not @outlasts_every_stem(stems)
 }
 
+// The living trees on the spots where absent ones would go.
+data Occupants {
+  by_spot: Map<(Int, Point), List<Record>>,  // by census and position
+  rows: Set<(Text, Int)>,                    // the tag and census of all their records, on any spot
+}
+
+fn occupants_of(absences: [Absence], records: [Record]) -> Occupants {
+  spots = Set.of(absences.map(absence => absence.earlier.tree.position))
+  living = records.filter(record => record.tree.is_alive() and spots.has(record.tree.position))
+  tags = Set.of(living.map(record => record.tag))
+  own = records.filter(record => tags.has(record.tag))
+  Occupants {
+    by_spot: living.group_by(record => (record.census, record.tree.position)),
+    rows: Set.of(own.map(record => (record.tag, record.census))),
+  }
+}
+
+// A newcomer on a missing tree's very spot is most likely that tree, under a mistyped tag.
+fn Occupants.include_newcomer(self, census: Int, earlier: Record) -> Bool {
+  here = @by_spot.get((census, earlier.tree.position)) else return false
+  here.any(other => not @rows.has((other.tag, earlier.census)))
+}
+
 // Returns a record for each tree in each census that missed it, in the order of the tags' first
 // records. `stems` is the rows that they were combined from, or empty if each row is a whole tree.
 pub fn estimates(records: [Record], stems: [Stem]) -> List<Record> {
@@ -295,11 +329,13 @@ pub fn estimates(records: [Record], stems: [Stem]) -> List<Record> {
   numbers = census_numbers(records)
   absences = absences_in(records, numbers)
   own_stems = stems_by_tree(absences, stems)
+  occupants = occupants_of(absences, records)
   var filled = List<Record>()
   for absence in absences {
     if not absence.is_of_one_trunk(own_stems) { continue }
     Absence { earlier, later } = absence
     for census in numbers_between(numbers, earlier.census, later.census) {
+      if occupants.include_newcomer(census, earlier) { continue }
       filled.push(estimate(earlier, later, census))
     }
   }
