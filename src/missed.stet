@@ -97,13 +97,18 @@ pub spec fn are_distinct(records: [Record]) -> Bool {
   }
 }
 
-// Whether a tree has no row in this census, and these are its nearest records on each side.
-spec fn is_absent(records: [Record], census: Int, earlier: Record, later: Record) -> Bool {
-  earlier.tag == later.tag and earlier.census < census < later.census and every other in records {
+// Whether these are two records of one tree, in order, with none of its own in between.
+spec fn are_consecutive(records: [Record], earlier: Record, later: Record) -> Bool {
+  earlier.tag == later.tag and earlier.census < later.census and every other in records {
     if other.tag == earlier.tag {
       other.census <= earlier.census or other.census >= later.census
     }
   }
+}
+
+// Whether a tree has no row in this census, and these are its nearest records on each side.
+spec fn is_absent(records: [Record], census: Int, earlier: Record, later: Record) -> Bool {
+  are_consecutive(records, earlier, later) and earlier.census < census < later.census
 }
 
 spec fn are_alive_and_near(earlier: Record, later: Record) -> Bool {
@@ -187,19 +192,84 @@ fn histories_of(records: [Record]) -> Map<Text, List<Record>> {
 // Two records of one tree, with none of its own in between.
 data Absence { earlier: Record, later: Record }
 
-// Returns those that skip a census, in the order of the tags' first records. `numbers` is the
-// file's censuses, earliest first.
-fn absences_in(records: [Record], numbers: [Int]) -> List<Absence> {
-  proved require are_distinct(records), is_rising(numbers)
+spec fn is_absence_in(absence: Absence, records: [Record]) -> Bool {
+  Absence { earlier, later } = absence
+  records.has(earlier) and records.has(later) and are_consecutive(records, earlier, later)
+}
+
+// Whether any absence that starts at `earlier`, and skips one of these censuses, is listed.
+spec fn lists_absences(
+  absences: [Absence],
+  records: [Record],
+  numbers: [Int],
+  earlier: Record,
+) -> Bool {
+  every later in records {
+    every census in numbers {
+      if is_absent(records, census, earlier, later) { absences.has(Absence { earlier, later }) }
+    }
+  }
+}
+
+// Whether each tree's absences are in order, and don't overlap.
+spec fn are_apart(absences: [Absence]) -> Bool {
+  every a in 0..absences.size {
+    every b in 0..a {
+      absences[b].earlier.tag != absences[a].earlier.tag
+        or absences[b].later.census <= absences[a].earlier.census
+    }
+  }
+}
+
+// Returns those that skip a census. `history` is one tree's records, and `numbers` is the file's
+// censuses. Both are earliest first.
+fn absences_of(history: [Record], numbers: [Int]) -> List<Absence> {
+  proved require is_history(history), is_rising(numbers)
+  claim every absence in result { is_absence_in(absence, history) }
+  claim every earlier in history { lists_absences(result, history, numbers, earlier) }
+  claim are_apart(result)
 
   var absences = List<Absence>()
-  for _, history in histories_of(records) {
-    for at in 1..history.size {
-      earlier = history[at - 1]
-      later = history[at]
-      if numbers_between(numbers, earlier.census, later.census).is_empty() { continue }
-      absences.push(Absence { earlier, later })
+  for at, earlier in history {
+    invariant every done in absences {
+      history[..at].has(done.earlier) and is_absence_in(done, history)
     }
+
+    invariant every done in history[..at] { lists_absences(absences, history, numbers, done) }
+
+    later = history.get(at + 1) else continue
+    if numbers_between(numbers, earlier.census, later.census).is_empty() { continue }
+    absences.push(Absence { earlier, later })
+  }
+
+  absences
+}
+
+// Returns every tree's absences, in the order of the tags' first records.
+fn absences_in(records: [Record], numbers: [Int]) -> List<Absence> {
+  proved require are_distinct(records), is_rising(numbers)
+  claim every absence in result { is_absence_in(absence, records) }
+  claim every earlier in records { lists_absences(result, records, numbers, earlier) }
+  claim are_apart(result)
+
+  var absences = List<Absence>()
+  histories = histories_of(records)
+  for tag, history in histories {
+    invariant every done in absences { not _rest.has(done.earlier.tag) }
+    invariant every earlier in records {
+      _rest.has(earlier.tag) or lists_absences(absences, records, numbers, earlier)
+    }
+
+    found = absences_of(history, numbers)
+    prove every each in found { each.earlier.tag == tag and is_absence_in(each, records) }
+    prove every earlier in history { lists_absences(found, records, numbers, earlier) }
+    prove every earlier in records {
+      if earlier.tag == tag or lists_absences(absences, records, numbers, earlier) {
+        lists_absences(absences + found, records, numbers, earlier)
+      }
+    }
+
+    absences.append(found)
   }
 
   absences
@@ -208,18 +278,46 @@ fn absences_in(records: [Record], numbers: [Int]) -> List<Absence> {
 // The stems of each tag in each census.
 type StemsByTree = Map<(Text, Int), List<Stem>>
 
+spec fn has_stems_of(by_tree: StemsByTree, stems: [Stem], tag: Text) -> Bool {
+  (every stem in stems {
+    if stem.tag == tag {
+      by_tree.get((tag, stem.census)) is some(own) and own.has(stem)
+    }
+  })
+    and every key, own in by_tree {
+      every stem in own { stems.has(stem) and key == (stem.tag, stem.census) }
+    }
+}
+
 // Leaves out the trees that are never absent, which are nearly all of them.
 fn stems_by_tree(absences: [Absence], stems: [Stem]) -> StemsByTree {
+  claim every absence in absences { has_stems_of(result, stems, absence.earlier.tag) }
+
   tags = Set.of(absences.map(absence => absence.earlier.tag))
   stems.filter(stem => tags.has(stem.tag)).group_by(stem => (stem.tag, stem.census))
 }
 
+fn have_all_died(before: [Stem], after: [Stem]) -> Bool {
+  claim result
+    == ((any stem in before { stem.status != :dead }) and every stem in before {
+      stem.status == :dead or any row in after { row.label == stem.label and row.status == :dead }
+    })
+
+  dead_labels = Set.of(after.filter(stem => not stem.is_alive()).map(stem => stem.label))
+  before.any(stem => stem.is_alive())
+    and before.all(stem => not stem.is_alive() or dead_labels.has(stem.label))
+}
+
 fn Absence.outlasts_every_stem(self, stems: StemsByTree) -> Bool {
+  claim every rows: [Stem] {
+    if @earlier.tag == @later.tag and has_stems_of(stems, rows, @earlier.tag) {
+      result == loses_every_stem(rows, @earlier, @later)
+    }
+  }
+
   before = stems.get((@earlier.tag, @earlier.census)) else return false
   after = stems.get((@later.tag, @later.census)) else return false
-  living = before.filter(stem => stem.is_alive())
-  dead_labels = Set.of(after.filter(stem => not stem.is_alive()).map(stem => stem.label))
-  not living.is_empty() and living.all(stem => dead_labels.has(stem.label))
+  have_all_died(before, after)
 }
 
 // Whether both records could be of one living trunk. A tag may be reused somewhere else, and a tree
@@ -237,21 +335,112 @@ data Occupants {
   rows: Set<(Text, Int)>,                    // the tag and census of all their records, on any spot
 }
 
+spec fn Occupants.knows(self, records: [Record], spot: Point) -> Bool {
+  (every record in records {
+    if record.tree.position == spot and record.tree.status != :dead {
+      @by_spot.get((record.census, spot)) is some(here) and here.has(record)
+    }
+  })
+    and (every key, here in @by_spot {
+      every other in here {
+        records.has(other)
+          and other.tree.status != :dead
+          and key == (other.census, other.tree.position)
+          and every record in records {
+            if record.tag == other.tag { @rows.has((record.tag, record.census)) }
+          }
+      }
+    })
+    and every row in @rows { has_row(records, row.0, row.1) }
+}
+
 fn occupants_of(absences: [Absence], records: [Record]) -> Occupants {
+  claim every absence in absences { result.knows(records, absence.earlier.tree.position) }
+
   spots = Set.of(absences.map(absence => absence.earlier.tree.position))
   living = records.filter(record => record.tree.is_alive() and spots.has(record.tree.position))
   tags = Set.of(living.map(record => record.tag))
   own = records.filter(record => tags.has(record.tag))
-  Occupants {
-    by_spot: living.group_by(record => (record.census, record.tree.position)),
-    rows: Set.of(own.map(record => (record.tag, record.census))),
+  rows = Set.of(own.map(record => (record.tag, record.census)))
+  prove every other in living { tags.has(other.tag) }
+  prove every record in records {
+    if tags.has(record.tag) { rows.has((record.tag, record.census)) }
   }
+
+  by_spot = living.group_by(record => (record.census, record.tree.position))
+  prove every key, here in by_spot {
+    every other in here {
+      living.has(other) and key == (other.census, other.tree.position)
+    }
+  }
+
+  prove every absence in absences { spots.has(absence.earlier.tree.position) }
+  prove every record in records {
+    if spots.has(record.tree.position) and record.tree.status != :dead { living.has(record) }
+  }
+
+  prove every record in living {
+    by_spot.get((record.census, record.tree.position)) is some(here) and here.has(record)
+  }
+
+  Occupants { by_spot, rows }
 }
 
 // A newcomer on a missing tree's very spot is most likely that tree, under a mistyped tag.
 fn Occupants.include_newcomer(self, census: Int, earlier: Record) -> Bool {
+  claim every records: [Record] {
+    if @knows(records, earlier.tree.position) { result == has_newcomer(records, census, earlier) }
+  }
+
   here = @by_spot.get((census, earlier.tree.position)) else return false
   here.any(other => not @rows.has((other.tag, earlier.census)))
+}
+
+// Returns the tree's record for each census of its absence, unless a newcomer is on its spot.
+fn estimates_for(absence: Absence, numbers: [Int], occupants: Occupants) -> List<Record> {
+  proved require is_rising(numbers)
+  claim every filled in result {
+    numbers.has(filled.census)
+      and absence.earlier.census < filled.census < absence.later.census
+      and is_estimate(filled, absence.earlier, absence.later)
+      and not occupants.include_newcomer(filled.census, absence.earlier)
+  }
+
+  claim every census in numbers {
+    if absence.earlier.census < census < absence.later.census
+        and not occupants.include_newcomer(census, absence.earlier) {
+      has_row(result, absence.earlier.tag, census)
+    }
+  }
+
+  claim are_distinct(result)
+
+  Absence { earlier, later } = absence
+  var filled = List<Record>()
+  skipped = numbers_between(numbers, earlier.census, later.census)
+  for step, census in skipped {
+    invariant every done in filled { skipped[..step].has(done.census) }
+
+    if occupants.include_newcomer(census, earlier) { continue }
+    filled.push(estimate(earlier, later, census))
+  }
+
+  filled
+}
+
+// Whether `filled` has this absent tree in each of these censuses that missed it.
+spec fn covers(
+  filled: [Record],
+  records: [Record],
+  stems: [Stem],
+  numbers: [Int],
+  absence: Absence,
+) -> Bool {
+  every census in numbers {
+    if is_missed(records, stems, census, absence.earlier, absence.later) {
+      has_row(filled, absence.earlier.tag, census)
+    }
+  }
 }
 
 // Returns a record for each tree in each census that missed it, in the order of the tags' first
@@ -331,13 +520,20 @@ pub fn estimates(records: [Record], stems: [Stem]) -> List<Record> {
   own_stems = stems_by_tree(absences, stems)
   occupants = occupants_of(absences, records)
   var filled = List<Record>()
-  for absence in absences {
-    if not absence.is_of_one_trunk(own_stems) { continue }
-    Absence { earlier, later } = absence
-    for census in numbers_between(numbers, earlier.census, later.census) {
-      if occupants.include_newcomer(census, earlier) { continue }
-      filled.push(estimate(earlier, later, census))
+  for at, absence in absences {
+    invariant are_distinct(filled)
+    invariant every done in filled {
+      any past in absences[..at] {
+        past.earlier.tag == done.tag and done.census < past.later.census
+      }
     }
+
+    invariant every past in absences[..at] { covers(filled, records, stems, numbers, past) }
+
+    if not absence.is_of_one_trunk(own_stems) { continue }
+    found = estimates_for(absence, numbers, occupants)
+    prove covers(found, records, stems, numbers, absence)
+    filled.append(found)
   }
 
   filled
