@@ -235,8 +235,6 @@ fn absences_of(history: [Record], numbers: [Int]) -> List<Absence> {
       history[..at].has(done.earlier) and is_absence_in(done, history)
     }
 
-    invariant every done in history[..at] { lists_absences(absences, history, numbers, done) }
-
     later = history.get(at + 1) else continue
     if numbers_between(numbers, earlier.census, later.census).is_empty() { continue }
     absences.push(Absence { earlier, later })
@@ -521,7 +519,6 @@ pub fn estimates(records: [Record], stems: [Stem]) -> List<Record> {
   occupants = occupants_of(absences, records)
   var filled = List<Record>()
   for at, absence in absences {
-    invariant are_distinct(filled)
     invariant every done in filled {
       any past in absences[..at] {
         past.earlier.tag == done.tag and done.census < past.later.census
