@@ -1,6 +1,7 @@
 // Reads a forest's inventory: a CSV file with one row for each tree, or stem, in each census.
 import csv
 import unicode
+import ./absences { are_distinct }
 import ./missed
 import ./stems { BadTree, Stem, is_flawed, is_tree_of, tree_of }
 import ./trees { Centimeters, Diameter, Point, Status, Tree, parse_coordinate }
@@ -328,7 +329,7 @@ fn into_records(stems: [Stem], has_labels: Bool) -> List<Record> {
   proved require has_labels
     or every stem in stems { stem.label is none and stem.position is not none }
   claim if succeeds { has_no_repeats(stems) and has_no_revivals(stems) }
-  claim if succeeds { missed.are_distinct(result) }
+  claim if succeeds { are_distinct(result) }
   claim if succeeds and has_labels { are_trees_of(result, stems) }
   claim if succeeds and not has_labels { are_copies_of(result, stems) and trees_stay_dead(result) }
   claim if fails BadRecord { .. } { not (has_no_repeats(stems) and has_no_revivals(stems)) }
@@ -344,7 +345,7 @@ fn into_records(stems: [Stem], has_labels: Bool) -> List<Record> {
 }
 
 fn with_missed(take records: List<Record>, stems: [Stem]) -> List<Record> {
-  proved require missed.are_distinct(records)
+  proved require are_distinct(records)
   claim result == records + missed.estimates(records, stems)
   claim if trees_stay_dead(records) { trees_stay_dead(result) }
 

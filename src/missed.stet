@@ -1,10 +1,13 @@
 // Fills in the trees that a crew overlooked in one census, and found again in a later one.
+import ./absences {
+  Absence, absences_in, are_distinct, census_numbers, has_row, is_absent, is_rising,
+  numbers_between,
+}
 import ./inventory { Record }
+import ./newcomers { Occupants, has_newcomer, occupants_of }
 import ./stems { Stem }
-import ./trees { Centimeters, Diameter, Point, Status, Tree, is_in_reach }
-
-// How far apart a missed tree's two positions may be, in millimeters.
-const max_shift = 5000
+import ./trees { Centimeters, Diameter, Status, Tree }
+import ./trunks { are_alive_and_near, are_one_trunk, loses_every_stem, stems_by_tree }
 
 fn diameter_of(record: Record) -> Diameter {
   :alive(diameter) = record.tree.status else panic("a tree is only filled in from living ones")
@@ -53,347 +56,6 @@ fn estimate(earlier: Record, later: Record, census: Int) -> Record {
   Record { ..earlier, census, tree: Tree { ..earlier.tree, status }, is_filled: true }
 }
 
-spec fn is_rising(numbers: [Int]) -> Bool {
-  every a in 0..numbers.size {
-    every b in 0..a { numbers[b] < numbers[a] }
-  }
-}
-
-fn census_numbers(records: [Record]) -> List<Int> {
-  claim is_rising(result)
-  claim every record in records { result.has(record.census) }
-  claim every number in result {
-    any record in records { record.census == number }
-  }
-
-  var numbers = records.map(record => record.census)
-  numbers.sort()
-  numbers.dedup()
-  numbers
-}
-
-fn numbers_between(numbers: [Int], after: Int, before: Int) -> [Int] {
-  proved require is_rising(numbers)
-  claim is_rising(result)
-  claim every number in result { after < number < before and numbers.has(number) }
-  claim every number in numbers {
-    if after < number < before { result.has(number) }
-  }
-
-  rest = numbers[numbers.partition_point(number => number <= after)..]
-  rest[..rest.partition_point(number => number < before)]
-}
-
-spec fn has_row(records: [Record], tag: Text, census: Int) -> Bool {
-  any record in records { record.tag == tag and record.census == census }
-}
-
-// Whether no tree is twice in one census.
-pub spec fn are_distinct(records: [Record]) -> Bool {
-  every a in 0..records.size {
-    every b in 0..a {
-      records[b].tag != records[a].tag or records[b].census != records[a].census
-    }
-  }
-}
-
-// Whether these are two records of one tree, in order, with none of its own in between.
-spec fn are_consecutive(records: [Record], earlier: Record, later: Record) -> Bool {
-  earlier.tag == later.tag and earlier.census < later.census and every other in records {
-    if other.tag == earlier.tag {
-      other.census <= earlier.census or other.census >= later.census
-    }
-  }
-}
-
-// Whether a tree has no row in this census, and these are its nearest records on each side.
-spec fn is_absent(records: [Record], census: Int, earlier: Record, later: Record) -> Bool {
-  are_consecutive(records, earlier, later) and earlier.census < census < later.census
-}
-
-spec fn are_alive_and_near(earlier: Record, later: Record) -> Bool {
-  (from, to) = (earlier.tree.position, later.tree.position)
-  earlier.tree.status != :dead
-    and later.tree.status != :dead
-    and (to.x - from.x) * (to.x - from.x) + (to.y - from.y) * (to.y - from.y) <= 5000 * 5000
-}
-
-spec fn is_found_dead(stems: [Stem], stem: Stem, census: Int) -> Bool {
-  any row in stems {
-    row.tag == stem.tag and row.label == stem.label and row.census == census and row.status == :dead
-  }
-}
-
-spec fn is_alive_in(stem: Stem, record: Record) -> Bool {
-  stem.tag == record.tag and stem.census == record.census and stem.status != :dead
-}
-
-// Whether the earlier record has living stems, and each has a row as dead in the later one.
-spec fn loses_every_stem(stems: [Stem], earlier: Record, later: Record) -> Bool {
-  (any stem in stems { is_alive_in(stem, earlier) }) and every stem in stems {
-    if is_alive_in(stem, earlier) { is_found_dead(stems, stem, later.census) }
-  }
-}
-
-// Whether a tree with no row in the earlier record's census is alive on its spot in this one.
-spec fn has_newcomer(records: [Record], census: Int, earlier: Record) -> Bool {
-  any other in records {
-    other.census == census
-      and other.tree.position == earlier.tree.position
-      and other.tree.status != :dead
-      and not has_row(records, other.tag, earlier.census)
-  }
-}
-
-// Whether the tree of these two records is to be filled in at this census.
-spec fn is_missed(
-  records: [Record],
-  stems: [Stem],
-  census: Int,
-  earlier: Record,
-  later: Record,
-) -> Bool {
-  is_absent(records, census, earlier, later)
-    and are_alive_and_near(earlier, later)
-    and not loses_every_stem(stems, earlier, later)
-    and not has_newcomer(records, census, earlier)
-}
-
-spec fn is_history(records: [Record]) -> Bool {
-  every a in 0..records.size {
-    every b in 0..a {
-      records[b].tag == records[a].tag and records[b].census < records[a].census
-    }
-  }
-}
-
-// Whether `own` has all of this tree's records, and no others.
-spec fn is_all_of(own: [Record], records: [Record], tag: Text) -> Bool {
-  (every record in own { record.tag == tag and records.has(record) }) and every record in records {
-    if record.tag == tag { own.has(record) }
-  }
-}
-
-// Returns each tree's records, earliest first. The tags are in the order of their first records.
-fn histories_of(records: [Record]) -> Map<Text, List<Record>> {
-  proved require are_distinct(records)
-  claim every record in records { result.has(record.tag) }
-  claim every tag, history in result { is_history(history) and is_all_of(history, records, tag) }
-
-  var histories = Map<Text, List<Record>>()
-  for tag, own in take records.group_by(record => record.tag) {
-    prove are_distinct(own) and is_all_of(own, records, tag)
-    histories[tag] = own.sorted_by(record => record.census)
-  }
-
-  histories
-}
-
-// Two records of one tree, with none of its own in between.
-data Absence { earlier: Record, later: Record }
-
-spec fn is_absence_in(absence: Absence, records: [Record]) -> Bool {
-  Absence { earlier, later } = absence
-  records.has(earlier) and records.has(later) and are_consecutive(records, earlier, later)
-}
-
-// Whether any absence that starts at `earlier`, and skips one of these censuses, is listed.
-spec fn lists_absences(
-  absences: [Absence],
-  records: [Record],
-  numbers: [Int],
-  earlier: Record,
-) -> Bool {
-  every later in records {
-    every census in numbers {
-      if is_absent(records, census, earlier, later) { absences.has(Absence { earlier, later }) }
-    }
-  }
-}
-
-// Whether each tree's absences are in order, and don't overlap.
-spec fn are_apart(absences: [Absence]) -> Bool {
-  every a in 0..absences.size {
-    every b in 0..a {
-      absences[b].earlier.tag != absences[a].earlier.tag
-        or absences[b].later.census <= absences[a].earlier.census
-    }
-  }
-}
-
-// Returns those that skip a census. `history` is one tree's records, and `numbers` is the file's
-// censuses. Both are earliest first.
-fn absences_of(history: [Record], numbers: [Int]) -> List<Absence> {
-  proved require is_history(history), is_rising(numbers)
-  claim every absence in result { is_absence_in(absence, history) }
-  claim every earlier in history { lists_absences(result, history, numbers, earlier) }
-  claim are_apart(result)
-
-  var absences = List<Absence>()
-  for at, earlier in history {
-    invariant every done in absences {
-      history[..at].has(done.earlier) and is_absence_in(done, history)
-    }
-
-    later = history.get(at + 1) else continue
-    if numbers_between(numbers, earlier.census, later.census).is_empty() { continue }
-    absences.push(Absence { earlier, later })
-  }
-
-  absences
-}
-
-// Returns every tree's absences, in the order of the tags' first records.
-fn absences_in(records: [Record], numbers: [Int]) -> List<Absence> {
-  proved require are_distinct(records), is_rising(numbers)
-  claim every absence in result { is_absence_in(absence, records) }
-  claim every earlier in records { lists_absences(result, records, numbers, earlier) }
-  claim are_apart(result)
-
-  var absences = List<Absence>()
-  histories = histories_of(records)
-  for tag, history in histories {
-    invariant every done in absences { not _rest.has(done.earlier.tag) }
-    invariant every earlier in records {
-      _rest.has(earlier.tag) or lists_absences(absences, records, numbers, earlier)
-    }
-
-    found = absences_of(history, numbers)
-    prove every each in found { each.earlier.tag == tag and is_absence_in(each, records) }
-    prove every earlier in history { lists_absences(found, records, numbers, earlier) }
-    prove every earlier in records {
-      if earlier.tag == tag or lists_absences(absences, records, numbers, earlier) {
-        lists_absences(absences + found, records, numbers, earlier)
-      }
-    }
-
-    absences.append(found)
-  }
-
-  absences
-}
-
-// The stems of each tag in each census.
-type StemsByTree = Map<(Text, Int), List<Stem>>
-
-spec fn has_stems_of(by_tree: StemsByTree, stems: [Stem], tag: Text) -> Bool {
-  (every stem in stems {
-    if stem.tag == tag {
-      by_tree.get((tag, stem.census)) is some(own) and own.has(stem)
-    }
-  })
-    and every key, own in by_tree {
-      every stem in own { stems.has(stem) and key == (stem.tag, stem.census) }
-    }
-}
-
-// Leaves out the trees that are never absent, which are nearly all of them.
-fn stems_by_tree(absences: [Absence], stems: [Stem]) -> StemsByTree {
-  claim every absence in absences { has_stems_of(result, stems, absence.earlier.tag) }
-
-  tags = Set.of(absences.map(absence => absence.earlier.tag))
-  stems.filter(stem => tags.has(stem.tag)).group_by(stem => (stem.tag, stem.census))
-}
-
-fn have_all_died(before: [Stem], after: [Stem]) -> Bool {
-  claim result
-    == ((any stem in before { stem.status != :dead }) and every stem in before {
-      stem.status == :dead or any row in after { row.label == stem.label and row.status == :dead }
-    })
-
-  dead_labels = Set.of(after.filter(stem => not stem.is_alive()).map(stem => stem.label))
-  before.any(stem => stem.is_alive())
-    and before.all(stem => not stem.is_alive() or dead_labels.has(stem.label))
-}
-
-fn Absence.outlasts_every_stem(self, stems: StemsByTree) -> Bool {
-  claim every rows: [Stem] {
-    if @earlier.tag == @later.tag and has_stems_of(stems, rows, @earlier.tag) {
-      result == loses_every_stem(rows, @earlier, @later)
-    }
-  }
-
-  before = stems.get((@earlier.tag, @earlier.census)) else return false
-  after = stems.get((@later.tag, @later.census)) else return false
-  have_all_died(before, after)
-}
-
-// Whether both records could be of one living trunk. A tag may be reused somewhere else, and a tree
-// may resprout after all its stems have died.
-fn Absence.is_of_one_trunk(self, stems: StemsByTree) -> Bool {
-  @earlier.tree.is_alive()
-    and @later.tree.is_alive()
-    and is_in_reach(@earlier.tree.position, @later.tree.position, max_shift)
-    and not @outlasts_every_stem(stems)
-}
-
-// The living trees on the spots where absent ones would go.
-data Occupants {
-  by_spot: Map<(Int, Point), List<Record>>,  // by census and position
-  rows: Set<(Text, Int)>,                    // the tag and census of all their records, on any spot
-}
-
-spec fn Occupants.knows(self, records: [Record], spot: Point) -> Bool {
-  (every record in records {
-    if record.tree.position == spot and record.tree.status != :dead {
-      @by_spot.get((record.census, spot)) is some(here) and here.has(record)
-    }
-  })
-    and (every key, here in @by_spot {
-      every other in here {
-        records.has(other)
-          and other.tree.status != :dead
-          and key == (other.census, other.tree.position)
-          and every record in records {
-            if record.tag == other.tag { @rows.has((record.tag, record.census)) }
-          }
-      }
-    })
-    and every row in @rows { has_row(records, row.0, row.1) }
-}
-
-fn occupants_of(absences: [Absence], records: [Record]) -> Occupants {
-  claim every absence in absences { result.knows(records, absence.earlier.tree.position) }
-
-  spots = Set.of(absences.map(absence => absence.earlier.tree.position))
-  living = records.filter(record => record.tree.is_alive() and spots.has(record.tree.position))
-  tags = Set.of(living.map(record => record.tag))
-  own = records.filter(record => tags.has(record.tag))
-  rows = Set.of(own.map(record => (record.tag, record.census)))
-  prove every other in living { tags.has(other.tag) }
-  prove every record in records {
-    if tags.has(record.tag) { rows.has((record.tag, record.census)) }
-  }
-
-  by_spot = living.group_by(record => (record.census, record.tree.position))
-  prove every key, here in by_spot {
-    every other in here {
-      living.has(other) and key == (other.census, other.tree.position)
-    }
-  }
-
-  prove every absence in absences { spots.has(absence.earlier.tree.position) }
-  prove every record in records {
-    if spots.has(record.tree.position) and record.tree.status != :dead { living.has(record) }
-  }
-
-  prove every record in living {
-    by_spot.get((record.census, record.tree.position)) is some(here) and here.has(record)
-  }
-
-  Occupants { by_spot, rows }
-}
-
-// A newcomer on a missing tree's very spot is most likely that tree, under a mistyped tag.
-fn Occupants.include_newcomer(self, census: Int, earlier: Record) -> Bool {
-  claim every records: [Record] {
-    if @knows(records, earlier.tree.position) { result == has_newcomer(records, census, earlier) }
-  }
-
-  here = @by_spot.get((census, earlier.tree.position)) else return false
-  here.any(other => not @rows.has((other.tag, earlier.census)))
-}
-
 // Returns the tree's record for each census of its absence, unless a newcomer is on its spot.
 fn estimates_for(absence: Absence, numbers: [Int], occupants: Occupants) -> List<Record> {
   proved require is_rising(numbers)
@@ -424,6 +86,20 @@ fn estimates_for(absence: Absence, numbers: [Int], occupants: Occupants) -> List
   }
 
   filled
+}
+
+// Whether the tree of these two records is to be filled in at this census.
+spec fn is_missed(
+  records: [Record],
+  stems: [Stem],
+  census: Int,
+  earlier: Record,
+  later: Record,
+) -> Bool {
+  is_absent(records, census, earlier, later)
+    and are_alive_and_near(earlier, later)
+    and not loses_every_stem(stems, earlier, later)
+    and not has_newcomer(records, census, earlier)
 }
 
 // Whether `filled` has this absent tree in each of these censuses that missed it.
@@ -527,7 +203,7 @@ pub fn estimates(records: [Record], stems: [Stem]) -> List<Record> {
 
     invariant every past in absences[..at] { covers(filled, records, stems, numbers, past) }
 
-    if not absence.is_of_one_trunk(own_stems) { continue }
+    if not are_one_trunk(absence.earlier, absence.later, own_stems) { continue }
     found = estimates_for(absence, numbers, occupants)
     prove covers(found, records, stems, numbers, absence)
     filled.append(found)

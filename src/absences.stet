@@ -1,0 +1,174 @@
+// Finds where a tree has no row in a census, but has one on each side of it.
+import ./inventory { Record }
+
+pub spec fn is_rising(numbers: [Int]) -> Bool {
+  every a in 0..numbers.size {
+    every b in 0..a { numbers[b] < numbers[a] }
+  }
+}
+
+pub fn census_numbers(records: [Record]) -> List<Int> {
+  claim is_rising(result)
+  claim every record in records { result.has(record.census) }
+  claim every number in result {
+    any record in records { record.census == number }
+  }
+
+  var numbers = records.map(record => record.census)
+  numbers.sort()
+  numbers.dedup()
+  numbers
+}
+
+pub fn numbers_between(numbers: [Int], after: Int, before: Int) -> [Int] {
+  proved require is_rising(numbers)
+  claim is_rising(result)
+  claim every number in result { after < number < before and numbers.has(number) }
+  claim every number in numbers {
+    if after < number < before { result.has(number) }
+  }
+
+  rest = numbers[numbers.partition_point(number => number <= after)..]
+  rest[..rest.partition_point(number => number < before)]
+}
+
+pub spec fn has_row(records: [Record], tag: Text, census: Int) -> Bool {
+  any record in records { record.tag == tag and record.census == census }
+}
+
+// Whether no tree is twice in one census.
+pub spec fn are_distinct(records: [Record]) -> Bool {
+  every a in 0..records.size {
+    every b in 0..a {
+      records[b].tag != records[a].tag or records[b].census != records[a].census
+    }
+  }
+}
+
+// Whether these are two records of one tree, in order, with none of its own in between.
+spec fn are_consecutive(records: [Record], earlier: Record, later: Record) -> Bool {
+  earlier.tag == later.tag and earlier.census < later.census and every other in records {
+    if other.tag == earlier.tag {
+      other.census <= earlier.census or other.census >= later.census
+    }
+  }
+}
+
+// Whether a tree has no row in this census, and these are its nearest records on each side.
+pub spec fn is_absent(records: [Record], census: Int, earlier: Record, later: Record) -> Bool {
+  are_consecutive(records, earlier, later) and earlier.census < census < later.census
+}
+
+spec fn is_history(records: [Record]) -> Bool {
+  every a in 0..records.size {
+    every b in 0..a {
+      records[b].tag == records[a].tag and records[b].census < records[a].census
+    }
+  }
+}
+
+// Whether `own` has all of this tree's records, and no others.
+spec fn is_all_of(own: [Record], records: [Record], tag: Text) -> Bool {
+  (every record in own { record.tag == tag and records.has(record) }) and every record in records {
+    if record.tag == tag { own.has(record) }
+  }
+}
+
+// Returns each tree's records, earliest first. The tags are in the order of their first records.
+fn histories_of(records: [Record]) -> Map<Text, List<Record>> {
+  proved require are_distinct(records)
+  claim every record in records { result.has(record.tag) }
+  claim every tag, history in result { is_history(history) and is_all_of(history, records, tag) }
+
+  var histories = Map<Text, List<Record>>()
+  for tag, own in take records.group_by(record => record.tag) {
+    prove are_distinct(own) and is_all_of(own, records, tag)
+    histories[tag] = own.sorted_by(record => record.census)
+  }
+
+  histories
+}
+
+// Two records of one tree, with none of its own in between.
+pub data Absence { earlier: Record, later: Record }
+
+spec fn is_absence_in(absence: Absence, records: [Record]) -> Bool {
+  Absence { earlier, later } = absence
+  records.has(earlier) and records.has(later) and are_consecutive(records, earlier, later)
+}
+
+// Whether any absence that starts at `earlier`, and skips one of these censuses, is listed.
+spec fn lists_absences(
+  absences: [Absence],
+  records: [Record],
+  numbers: [Int],
+  earlier: Record,
+) -> Bool {
+  every later in records {
+    every census in numbers {
+      if is_absent(records, census, earlier, later) { absences.has(Absence { earlier, later }) }
+    }
+  }
+}
+
+// Whether each tree's absences are in order, and don't overlap.
+spec fn are_apart(absences: [Absence]) -> Bool {
+  every a in 0..absences.size {
+    every b in 0..a {
+      absences[b].earlier.tag != absences[a].earlier.tag
+        or absences[b].later.census <= absences[a].earlier.census
+    }
+  }
+}
+
+// Returns those that skip a census. `history` is one tree's records, and `numbers` is the file's
+// censuses. Both are earliest first.
+fn absences_of(history: [Record], numbers: [Int]) -> List<Absence> {
+  proved require is_history(history), is_rising(numbers)
+  claim every absence in result { is_absence_in(absence, history) }
+  claim every earlier in history { lists_absences(result, history, numbers, earlier) }
+  claim are_apart(result)
+
+  var absences = List<Absence>()
+  for at, earlier in history {
+    invariant every done in absences {
+      history[..at].has(done.earlier) and is_absence_in(done, history)
+    }
+
+    later = history.get(at + 1) else continue
+    if numbers_between(numbers, earlier.census, later.census).is_empty() { continue }
+    absences.push(Absence { earlier, later })
+  }
+
+  absences
+}
+
+// Returns every tree's absences, in the order of the tags' first records.
+pub fn absences_in(records: [Record], numbers: [Int]) -> List<Absence> {
+  proved require are_distinct(records), is_rising(numbers)
+  claim every absence in result { is_absence_in(absence, records) }
+  claim every earlier in records { lists_absences(result, records, numbers, earlier) }
+  claim are_apart(result)
+
+  var absences = List<Absence>()
+  histories = histories_of(records)
+  for tag, history in histories {
+    invariant every done in absences { not _rest.has(done.earlier.tag) }
+    invariant every earlier in records {
+      _rest.has(earlier.tag) or lists_absences(absences, records, numbers, earlier)
+    }
+
+    found = absences_of(history, numbers)
+    prove every each in found { each.earlier.tag == tag and is_absence_in(each, records) }
+    prove every earlier in history { lists_absences(found, records, numbers, earlier) }
+    prove every earlier in records {
+      if earlier.tag == tag or lists_absences(absences, records, numbers, earlier) {
+        lists_absences(absences + found, records, numbers, earlier)
+      }
+    }
+
+    absences.append(found)
+  }
+
+  absences
+}

@@ -1,0 +1,81 @@
+// Guesses whether an absent tree is in a census after all, under another tag.
+import ./absences { Absence, has_row }
+import ./inventory { Record }
+import ./trees { Point }
+
+// Whether a tree with no row in the earlier record's census is alive on its spot in this one.
+pub spec fn has_newcomer(records: [Record], census: Int, earlier: Record) -> Bool {
+  any other in records {
+    other.census == census
+      and other.tree.position == earlier.tree.position
+      and other.tree.status != :dead
+      and not has_row(records, other.tag, earlier.census)
+  }
+}
+
+// The living trees on the spots where absent ones would go.
+pub type Occupants {
+  by_spot: Map<(Int, Point), List<Record>>,  // by census and position
+  rows: Set<(Text, Int)>,                    // the tag and census of all their records, on any spot
+}
+
+spec fn Occupants.knows(self, records: [Record], spot: Point) -> Bool {
+  (every record in records {
+    if record.tree.position == spot and record.tree.status != :dead {
+      @by_spot.get((record.census, spot)) is some(here) and here.has(record)
+    }
+  })
+    and (every key, here in @by_spot {
+      every other in here {
+        records.has(other)
+          and other.tree.status != :dead
+          and key == (other.census, other.tree.position)
+          and every record in records {
+            if record.tag == other.tag { @rows.has((record.tag, record.census)) }
+          }
+      }
+    })
+    and every row in @rows { has_row(records, row.0, row.1) }
+}
+
+pub fn occupants_of(absences: [Absence], records: [Record]) -> Occupants {
+  claim every absence in absences { result.knows(records, absence.earlier.tree.position) }
+
+  spots = Set.of(absences.map(absence => absence.earlier.tree.position))
+  living = records.filter(record => record.tree.is_alive() and spots.has(record.tree.position))
+  tags = Set.of(living.map(record => record.tag))
+  own = records.filter(record => tags.has(record.tag))
+  rows = Set.of(own.map(record => (record.tag, record.census)))
+  prove every other in living { tags.has(other.tag) }
+  prove every record in records {
+    if tags.has(record.tag) { rows.has((record.tag, record.census)) }
+  }
+
+  by_spot = living.group_by(record => (record.census, record.tree.position))
+  prove every key, here in by_spot {
+    every other in here {
+      living.has(other) and key == (other.census, other.tree.position)
+    }
+  }
+
+  prove every absence in absences { spots.has(absence.earlier.tree.position) }
+  prove every record in records {
+    if spots.has(record.tree.position) and record.tree.status != :dead { living.has(record) }
+  }
+
+  prove every record in living {
+    by_spot.get((record.census, record.tree.position)) is some(here) and here.has(record)
+  }
+
+  Occupants { by_spot, rows }
+}
+
+// A newcomer on a missing tree's very spot is most likely that tree, under a mistyped tag.
+pub fn Occupants.include_newcomer(self, census: Int, earlier: Record) -> Bool {
+  claim every records: [Record] {
+    if @knows(records, earlier.tree.position) { result == has_newcomer(records, census, earlier) }
+  }
+
+  here = @by_spot.get((census, earlier.tree.position)) else return false
+  here.any(other => not @rows.has((other.tag, earlier.census)))
+}
