@@ -687,3 +687,52 @@ test "a tree isn't filled in on top of itself under a mistyped tag" with scenari
       """)
   })
 }
+
+const uncorrected = "--radius 6 --no-correction"
+
+const scores_header =
+  "census,tag,neighbors,old_score,mapped_share,new_score,old_rank,new_rank,rank_change"
+
+test "spaces and tabs beside a quoted cell are dropped, and a line of only those is blank"
+    with scenarios {
+  blank = each("", " \t\n")
+  with_tool(() => {
+    lines: List<Text> = [
+      "tag, \"census\" , x, y, dbh, status, species\n",
+      "A, 2010, 0, 0, 10, alive, \"oak, red\"\n",
+      " \"B\" ,2010,\t\"4\"\t, 0, 20, alive, \"ash, 5\"\" scar\" \n",
+    ]
+    write_file("in", blank + lines.join(blank) + blank)
+    expect run_command("scores in {uncorrected}") == prints("""
+      {scores_header}
+      2010,A,1,0.500000,1.000000,0.500000,1,1,0
+      2010,B,1,0.125000,1.000000,0.125000,2,2,0
+      """)
+  })
+}
+
+test "a misplaced quote is refused with its line, even among spaces" with scenarios {
+  with_tool(() => {
+    start = "tag, census, x, y, dbh, status, species\nA, 2010, 0, 0, 10, alive, \"oak, red\"\n"
+    for (rest, message) in [
+      (
+        "\"\nC, 2010, 2, 0, 30, alive, \"\n",
+        "line 3: a quoted cell seems to hold the rows below it",
+      ),
+      ("5\" scar\n", "an unquoted cell contains a quote, on line 3"),
+      ("red \"oak\"\n", "an unquoted cell contains a quote, on line 3"),
+      ("\"red\" oak\n", "there's text after a cell's closing quote, on line 3"),
+      ("\"red\" \"oak\"\n", "there's text after a cell's closing quote, on line 3"),
+      ("\"oak\n \n", "a quote isn't closed, on line 3"),
+      (
+        "\"red\n \noak\" \n\t\n \"\" \n",
+        "a row has a different number of cells than the header, on line 7",
+      ),
+    ] {
+      write_file("in", "{start}B, 2010, 1, 0, 20, alive, {rest}")
+      refused = run_command("scores in {uncorrected}")
+      expect (refused.exit_code, refused.stdout) == (2, "")
+      expect refused.stderr.starts_with("crowding: in: {message}")
+    }
+  })
+}
