@@ -159,6 +159,77 @@ test "whatever the notes hold, every tree is read or the file is refused" (
   expect tags == List.filled_by(rows.size, at => "{at}")
 }
 
+table Padding | text: Str {
+  bare        | ""
+  space       | " "
+  tab         | "\t"
+  mixed       | " \t "
+}
+
+data CellLayout { before: Padding, is_quoted: Bool, after: Padding }
+
+// How one line is typed, with the note at its end and any blank line above it.
+data LineLayout { blank_above: Padding?, cells: [CellLayout; 8], note: Note, ends_in_crlf: Bool }
+
+fn LineLayout.text(self, cells: [Text], is_padded: Bool) -> Text {
+  ending = if @ends_in_crlf { "\r\n" } else { "\n" }
+  var typed = List<Text>()
+  for at, layout in @cells {
+    cell: Text = if at == cells.size {
+      @note.cell
+    } else if layout.is_quoted {
+      "\"{cells[at]}\""
+    } else {
+      cells[at]
+    }
+
+    typed.push(if is_padded { "{layout.before.text}{cell}{layout.after.text}" } else { cell })
+  }
+
+  row = typed.join(",") + ending
+  blank = @blank_above else return row
+  if is_padded { "{blank.text}{ending}{row}" } else { "{ending}{row}" }
+}
+
+type Outcome = accepted(List<Census>) | bad_csv(csv.ParseError) | bad_record(BadRecord) | refused
+
+fn outcome_of(text: Str, stem_column: Text?) -> Outcome {
+  censuses = read(text, stem_column) catch e {
+    return match e {
+      csv.ParseError(problem) => :bad_csv(problem)
+      BadRecord(problem) => :bad_record(problem)
+      else => :refused
+    }
+  }
+
+  :accepted(censuses)
+}
+
+test "spaces and tabs around the cells change neither what's read nor why it's refused" (
+  top: LineLayout,
+  rows: List<(Sighting, LineLayout)>,
+  has_stems: Bool,
+  has_byte_order_mark: Bool,
+) {
+  stem_column: Text? = if has_stems { "stem" } else { none }
+  start = if has_byte_order_mark { "\u{feff}" } else { "" }
+  names: List<Text> = ["tag", "stem", "census", "x", "y", "dbh", "status"]
+  var bare = start + top.text(names, false), padded = start + top.text(names, true)
+  expect outcome_of(padded, stem_column) == outcome_of(bare, stem_column)
+  for (next, layout) in rows {
+    cells: List<Text> = [next.tag.name, "", "{next.census}", "1.5", "-2", "7", next.status.name]
+    (bare_row, padded_row) = (layout.text(cells, false), layout.text(cells, true))
+    expected = outcome_of(bare + bare_row, stem_column)
+    expect outcome_of(padded + padded_row, stem_column) == expected
+
+    // Most refusals would hide the rows below, but a later quote may close an open one.
+    if expected is :accepted(_) | :bad_csv(csv.ParseError { kind: :unclosed_quote, .. }) {
+      bare.add(bare_row)
+      padded.add(padded_row)
+    }
+  }
+}
+
 const stem_header = "tag,stem,census,x,y,dbh,status\n"
 
 fn read_with_stems(rows: [Str]) -> List<Census> { read(stem_header + rows.join("\n"), "stem") }
