@@ -14,6 +14,7 @@
 11. A filled-in diameter is never outside the two that it comes from.
 12. A census in which nothing is filled in keeps its neighbors, scores and ranks.
 13. A tree is never filled in next to a death, between positions over 5 m apart, or on a newcomer's spot. Every other missed tree is, unless `--stems` shows that it lost every living stem.
+14. Spaces and tabs around a file's cells, quoted or not, never change whether it's accepted or what's reported.
 
 ## Other rules
 - The published rankings are taken to be the old module's, of all the living trees of one census. No published table is read.
@@ -26,7 +27,8 @@
 - A tree that gets no correction can still change rank, when edge trees pass it.
 - Lengths have at most 3 decimals, and finer ones are refused, not rounded. Coordinates are within 100,000 km of 0, the radius is at most 1,000 km, and a diameter is above 0 and at most 10,000 cm.
 - Columns may be in any order and any case, and other columns are ignored. A file in which any two columns have the same name, such as x and X, is refused, but several may have no name.
-- Spaces and tabs around a cell are dropped. Around a tag or a column's name, so is any other whitespace, such as a no-break space or a line break. Tags are then compared exactly, so 007 and 7, or A1 and a1, are two trees.
+- Spaces and tabs around a cell are dropped, inside its quotes or outside, and a line of only those is blank. Around a tag or a column's name, so is any other whitespace, such as a no-break space or a line break. Tags are then compared exactly, so 007 and 7, or A1 and a1, are two trees.
+- A quote in the middle of an unquoted cell, other text after a closing quote, and a quote that isn't closed are refused.
 - A quoted cell may span lines, but is refused if it also has as many commas as a row. That is how two stray quotes, such as ditto marks, look when they hide the rows between them.
 - A dead tree needs a position, but its dbh isn't read. It has no score, no rank and no row in the reports.
 - Without `--stems`, a tree that's alive after a census that found it dead is refused, so a resprout needs a tag of its own.

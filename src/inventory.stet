@@ -3,6 +3,7 @@ import csv
 import unicode
 import ./absences { are_distinct }
 import ./missed
+import ./sheet
 import ./stems { BadTree, Stem, is_flawed, is_tree_of, tree_of }
 import ./trees { Centimeters, Diameter, Point, Status, Tree, parse_coordinate }
 
@@ -104,7 +105,8 @@ fn read_stems(text: Str, stem_column: Text?) -> List<Stem> {
     every stem in result { stem.label is none and stem.position is not none }
   }
 
-  var reader = csv.named_reader(text, ','), stems = List<Stem>()
+  tidied = sheet.without_padding(text)
+  var reader = csv.named_reader(tidied, ','), stems = List<Stem>()
   refuse_hidden_rows(reader.names, reader.line)
   reader.rename_columns(column_name)
   for column in csv.column_names<Row>() {
