@@ -112,11 +112,11 @@ test "no report prints its first census if a later one is refused" with scenario
 
 // R names a column of row numbers X, which mustn't be taken for the position.
 test "two columns with one name are refused, whatever their case" with scenarios {
-  columns = each("X,note", "note,note")
+  (columns, name) = each(("X,note", "X"), ("note,note", "note"))
   with_tool(() => {
     write_file("in", "{columns},{header}1,,a,1,0,0,5,alive\n")
     expect run_command("scores in {method}")
-      == refuses("in: two columns have the same name, on line 1")
+      == refuses("in: two columns have the same name, {name}, on line 1")
   })
 }
 
@@ -734,5 +734,13 @@ test "a misplaced quote is refused with its line, even among spaces" with scenar
       expect (refused.exit_code, refused.stdout) == (2, "")
       expect refused.stderr.starts_with("crowding: in: {message}")
     }
+  })
+}
+
+test "columns with no name are accepted, even if each is a space" with scenarios {
+  with_tool(() => {
+    write_file("in", "tag, census, x, y, dbh, status, , \nA, 2010, 0, 0, 10, alive, , \n")
+    expect run_command("scores in {uncorrected}")
+      == prints("{scores_header}\n2010,A,0,0.000000,1.000000,0.000000,1,1,0")
   })
 }
