@@ -230,6 +230,44 @@ test "spaces and tabs around the cells change neither what's read nor why it's r
   }
 }
 
+// A column that isn't read, or that repeats one that is.
+table Heading | cell: Str          | meaning: Str {
+  empty       | ""                 | ""
+  space       | " "                | ""
+  no_break    | "\u{a0}"           | ""
+  quoted_tab  | "\"\t\""           | ""
+  line_break  | "\"\r\n\""         | ""
+  note        | "note"             | "note"
+  loud_note   | "\"NOTE\n\""       | "note"
+  two_lines   | "\"crown\nwidth\"" | "crown width"
+  row_numbers | " X"               | "x"
+}
+
+test "a header is refused just if two columns share a name, and its rows keep their lines" (
+  left: List<Heading>,
+  right: List<Heading>,
+  has_blank_line: Bool,
+) {
+  var before = List<Heading>(), after = List<Heading>()
+  for at, next in left + right {
+    was = (before, after)
+    if at < left.size { before.push(next) } else { after.push(next) }
+    top = (if has_blank_line { "\n" } else { "" })
+      + before.map(heading => "{heading.cell},").join("")
+      + "tag,census,x,y,dbh,status"
+      + after.map(heading => ",{heading.cell}").join("")
+    text = "{top}\n{"9,".repeat(before.size)}a,1,0,0,5,alive{",9".repeat(after.size)}"
+
+    is_repeat = next.meaning == "x" or (was.0 + was.1).any(other => other.meaning == next.meaning)
+    if next.meaning != "" and is_repeat {
+      expect read(text) fails _
+      (before, after) = was
+    } else {
+      expect read(text)[0].records == [one_stem(top.count("\n") + 2, "a", 1, living(0, 0, 5))]
+    }
+  }
+}
+
 const stem_header = "tag,stem,census,x,y,dbh,status\n"
 
 fn read_with_stems(rows: [Str]) -> List<Census> { read(stem_header + rows.join("\n"), "stem") }
