@@ -22,6 +22,7 @@ pub data Record {
 pub data Census { number: Int, records: List<Record> }
 
 pub data MissingColumn { name: Text }
+pub data RepeatedColumn { line: Int, name: Text }
 pub data ColumnInUse { name: Text }
 pub data BadRecord { line: Int, problem: Problem }
 
@@ -91,6 +92,23 @@ fn refuse_hidden_rows(cells: [Text], line: Int) {
 
 fn column_name(heading: Str) -> Text { unicode.trim(heading).lower_ascii() }
 
+fn names_in(header: sheet.Header) -> List<Text> {
+  refuse_hidden_rows(header.cells, header.line)
+  names = header.cells.map(column_name)
+  var headings = Map<Text, Text>()
+  for at, name in names {
+    if name.is_empty() { continue }
+    if headings.get(name) is some(first) { fail RepeatedColumn { line: header.line, name: first } }
+    headings[name] = unicode.trim(header.cells[at])
+  }
+
+  for column in csv.column_names<Row>() {
+    if not names.has(column) { fail MissingColumn { name: column } }
+  }
+
+  names
+}
+
 fn find_labels(names: [Text], stem_column: Str) -> Int {
   name = column_name(stem_column)
   if csv.column_names<Row>().has(name) { fail ColumnInUse { name } }
@@ -105,15 +123,15 @@ fn read_stems(text: Str, stem_column: Text?) -> List<Stem> {
     every stem in result { stem.label is none and stem.position is not none }
   }
 
-  tidied = sheet.without_padding(text)
-  var reader = csv.named_reader(tidied, ','), stems = List<Stem>()
-  refuse_hidden_rows(reader.names, reader.line)
-  reader.rename_columns(column_name)
-  for column in csv.column_names<Row>() {
-    if not reader.names.has(column) { fail MissingColumn { name: column } }
-  }
+  var tidied = sheet.without_padding(text)
+  header = sheet.header_of(tidied)
+  names = names_in(header)
+  labels_at = stem_column.map(column => find_labels(names, column))
 
-  labels_at = stem_column.map(column => find_labels(reader.names, column))
+  // csv would refuse two headings that are the same whitespace, so it only gets the names it needs.
+  needed: List<Text> = names.map(name => if csv.column_names<Row>().has(name) { name } else { "" })
+  tidied = sheet.with_names(tidied, header, needed)
+  var reader = csv.named_reader(tidied, ','), stems = List<Stem>()
   while reader.next() {
     refuse_hidden_rows(reader.row, reader.line)
 

@@ -260,7 +260,7 @@ test "a header is refused just if two columns share a name, and its rows keep th
 
     is_repeat = next.meaning == "x" or (was.0 + was.1).any(other => other.meaning == next.meaning)
     if next.meaning != "" and is_repeat {
-      expect read(text) fails _
+      expect read(text) fails RepeatedColumn { .. }
       (before, after) = was
     } else {
       expect read(text)[0].records == [one_stem(top.count("\n") + 2, "a", 1, living(0, 0, 5))]

@@ -6,7 +6,7 @@ import cli
 import csv
 import io
 import system
-import ./inventory { BadRecord, Census, ColumnInUse, MissingColumn }
+import ./inventory { BadRecord, Census, ColumnInUse, MissingColumn, RepeatedColumn }
 import ./moves
 import ./options { MethodOptions, RadiusInMeters }
 import ./reports { Columns, Scored }
@@ -57,6 +57,8 @@ fn read_censuses(file: cli.File, rows: FileOptions) -> List<Census> {
       csv.ParseError(problem) => "{problem}"
       csv.RecordError(problem) => "{problem}"
       MissingColumn(column) => "there's no column named {column.name}"
+      RepeatedColumn(column) =>
+        "two columns have the same name, {column.name}, on line {column.line}"
       ColumnInUse(column) =>
         "the column {column.name} is already read, and can't hold stems' labels"
       BadRecord(problem) => problem.message(has_stems: rows.stems is not none)
