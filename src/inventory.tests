@@ -298,6 +298,18 @@ test "the labels' column is matched like any other, and can't be one that's alre
   }
 }
 
+// A capital sigma has two small forms, and the Deseret letters take four bytes each.
+test "case is ignored in any alphabet" {
+  (heading, column) = each(("ΚΟΡΜΌΣ", "κορμός"), ("ствол", "СТВОЛ"), ("Größe", "GRÖẞE"), ("𐐀", "𐐨"))
+  expect read("{heading},{header}1,a,1,0,0,5,alive", column).size == 1
+  expect read("{heading},{column},{header}") fails RepeatedColumn { line: 1, .. }
+}
+
+// These are German for measurements and for mass.
+test "names that differ in their letters are two columns, even if their capitals are the same" {
+  expect read("Maße,Masse,{header}").is_empty()
+}
+
 test "labels are trimmed and then compared exactly, within their tree" {
   (first, second) = each(("1", "\u{a0}1 "), ("", "\"\n\""))
   rows = ["a,{first},1,0,0,5,alive", "b,{first},1,0,0,5,alive", "a,{second},1,0,0,,dead"]

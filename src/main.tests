@@ -744,3 +744,19 @@ test "columns with no name are accepted, even if each is a space" with scenarios
       == prints("{scores_header}\n2010,A,0,0.000000,1.000000,0.000000,1,1,0")
   })
 }
+
+test "a column's name ignores case beyond A to Z, but not accents, and labels ignore neither"
+    with scenarios {
+  with_tool(() => {
+    rows = "A,É,1,2000,0,0,6,alive\nA,é,1,2000,0,0,8,alive\n"
+    write_file("in", "tag,Étiquette,Etiquette,census,x,y,dbh,status\n{rows}")
+    expect run_command("scores in {uncorrected} --stems étiquette") == prints("""
+      {scores_header},stems,dbh,x,y
+      2000,A,0,0.000000,1.000000,0.000000,1,1,0,2,10.000,0.000,0.000
+      """)
+
+    write_file("in", "tag,census,x,y,dbh,status,État notes,état notes\nA,2010,0,0,10,alive,,\n")
+    expect run_command("scores in {uncorrected}")
+      == refuses("in: two columns have the same name, État notes, on line 1")
+  })
+}
