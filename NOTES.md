@@ -27,6 +27,7 @@
 - A tree that gets no correction can still change rank, when edge trees pass it.
 - Lengths have at most 3 decimals, and finer ones are refused, not rounded. Coordinates are within 100,000 km of 0, the radius is at most 1,000 km, and a diameter is above 0 and at most 10,000 cm.
 - Columns may be in any order and any case, and other columns are ignored. A file in which any two columns have the same name, such as x and X, is refused, and the message gives the name as the first of them spells it. Any number may have no name, or one that's only whitespace.
+- A column's case is ignored letter by letter, in any alphabet, and accents count. So ß isn't ss, the Turkish İ and ı match only themselves, and é isn't e followed by a separate accent.
 - Spaces and tabs around a cell are dropped, inside its quotes or outside, and a line of only those is blank. Around a tag or a column's name, so is any other whitespace, such as a no-break space or a line break. Tags are then compared exactly, so 007 and 7, or A1 and a1, are two trees.
 - A quote in the middle of an unquoted cell, other text after a closing quote, and a quote that isn't closed are refused.
 - A quoted cell may span lines, but is refused if it also has as many commas as a row. That is how two stray quotes, such as ditto marks, look when they hide the rows between them.

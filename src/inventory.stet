@@ -90,7 +90,7 @@ fn refuse_hidden_rows(cells: [Text], line: Int) {
   }
 }
 
-fn column_name(heading: Str) -> Text { unicode.trim(heading).lower_ascii() }
+fn column_name(heading: Str) -> Text { unicode.fold_simple(unicode.trim(heading)) }
 
 fn names_in(header: sheet.Header) -> List<Text> {
   refuse_hidden_rows(header.cells, header.line)
