@@ -56,7 +56,7 @@ With `--stems COLUMN`:
 
 With `--fill-missed`:
 - A tree is filled in where it has no row in one of the file's censuses, but has one on each side, unless one of README.md's rules leaves it out. That gives no warning. A census that only has dead trees is one of the file's too.
-- A newcomer only keeps a tree out of the censuses in which it's alive on that spot. Newcomers go by the file's rows, so a filled-in tree is never one, and a tree that was dead in the earlier census isn't either.
+- A newcomer only keeps a tree out of the censuses in which it's alive on that spot. Newcomers go by the file's rows, so an estimate never keeps another out. A tree that was dead in the earlier census isn't one, but a tree that was itself missed there is.
 - Its diameter is on the straight line between those of the nearest census on each side in which it has a row, by census number. It's rounded to the nearest 0.001 cm, with halves up, whether the tree grew or shrank.
 - Its position, its number of stems and the line that a message names are the earlier census's.
 - Filled-in trees come after the census's own, in the order of their tags' first rows in the whole file, living or dead. `moves` and `verify` count them.

@@ -109,7 +109,7 @@ A tree isn't filled in, and is left out of that census with no warning, if:
 
 **These rules are guesses,** so they can leave out a tree that was there, or fill in one that wasn't. A mistyped tag at a slightly different position still counts twice. With `--stems`, the positions are the combined trees'.
 
-Also:
+In the reports:
 - `scores` gains a last column, `filled`. It marks the filled-in tree, and not its neighbors, whose scores change too.
 - The old score is the old module's for the census with those trees put in, so it can differ from one that was published.
 - With `--stems`, only whole trees are filled in, and keep the earlier census's number of stems.
@@ -122,11 +122,11 @@ The proofs start from the rows and options once they've been read, and end at th
 - **The inventory,** without `--stems`, is refused exactly if a tag is twice in one census, or a tree is alive after a census that found it dead. Otherwise each row becomes one tree.
 - **With `--stems`,** it's refused exactly if a stem is twice in one census, a stem is alive after a census that found it dead, or a tree is over 10,000 cm thick, has no position or has a living stem more than 5 m away. Otherwise each tag in each census is one tree, in the order of their first rows. So a tree's stems never compete with each other. If every row has a position, and no tag is twice in a census, the trees and their order are the same as without `--stems`.
 - **A combined tree** is alive just if one of its stems is. Its diameter counts each of its own living stems once, and no other stem, and is rounded to the nearest 0.001 cm. It stands at its thickest living stem that has a position, or else at a dead one. The order of the rows changes neither its diameter nor its position.
-- **The censuses** are each there once, earliest first. Each has all of its own trees and, unless `--fill-missed` adds some, no others. The step between making the trees and sorting them into censuses is only tested, so it isn't proved that no tree is lost there.
-- **With `--fill-missed`,** a tree is filled in, once, in just those of the file's censuses where it has no row, was alive when last seen, and is alive later. So it's never filled in after a death, until a row shows it alive again. Each census keeps its own trees unchanged and in order, ahead of any that are filled in. So one with nothing filled in is scored from the same trees as without the option.
-- **A filled-in tree** has its diameter on the line between its nearest living measurements, to the nearest 0.001 cm with halves up, and never outside those two. It keeps the earlier one's position, number of stems and line in the file. No other tree is marked as filled in.
+- **The censuses** are each there once, earliest first. Each has all of its own trees and, unless `--fill-missed` adds some, no others.
+- **With `--fill-missed`,** a tree is filled in, once, in just those of the file's censuses where it has no row, has one on each side, and none of the four rules above leaves it out. So it's never filled in next to a death, between positions over 5 m apart, or on a newcomer's spot. Each census keeps its own trees unchanged and in order, ahead of any that are filled in. So one with nothing filled in is scored from the same trees as without the option.
+- **A filled-in tree** has its diameter on the line between its nearest measurement on each side, to the nearest 0.001 cm with halves up, and never outside those two. It keeps the earlier one's position, number of stems and line in the file. No other tree is marked as filled in.
 - **Gaps.** With the correction on, they're accepted exactly if they're inside the plot and don't overlap. So subtracting them one by one leaves just the mapped ground.
-- **Neighbors.** A living tree's neighbors are exactly the other living trees within the radius, each once, and its count of neighbors is their number. So no tree competes with itself, or with one that is dead in that census. Trees are told apart by their tags, so one with a mistyped tag can still compete with its own filled-in copy.
+- **Neighbors.** A living tree's neighbors are exactly the other living trees within the radius, each once, and its count of neighbors is their number. So no tree competes with itself, or with one that is dead in that census. Trees are told apart by their tags, so one with a mistyped tag and a slightly different position can still compete with its own filled-in copy.
 - **The old score** is the sum of what the C code answered for that tree and just those neighbors, added in the order of the census's trees and rounded.
 - **The new score** is the old one divided by the mapped share at that tree's position, to the nearest millionth. No score is ever lowered. A tree whose whole neighborhood is mapped keeps its old score, as does every tree when the correction is off. For any other tree, the size of the share is only tested, even that it's above 0 and below 1.
 - **Every census is scored,** using the `--stems`, `--fill-missed`, `--radius`, `--plot` and `--gap` that were given. A census is only refused if one of its living trees is off the map, has a mapped share that rounds to 0, or would score above 9 million million.
@@ -139,7 +139,7 @@ The proofs start from the rows and options once they've been read, and end at th
 - The C code. That its loop has the same neighbors as the grid, and the same scores to the last bit, is tested on generated forests, and `verify` checks it on yours.
 - The mapped share of a tree near unmapped ground. It's compared with measuring rays across generated plots with gaps, and the table above comes from tests. A single tree's new score is still an estimate.
 - What the proofs take as given: that mapped ground is the plot less its gaps, and that a tree with no neighbors has a sum that rounds to 0.
-- Reading the file and the options. That includes finding every row, and telling which tags are the same tree and which labels the same stem. So it's only tested that a whole file's rows are read alike with `--stems` and without.
+- Reading the file and the options. That includes finding every row, matching the columns' names, and telling which tags are the same tree and which labels the same stem. So it's only tested that a whole file's rows are read alike with `--stems` and without, and that spaces and tabs around its cells change nothing.
 - Handing each report its census and `--top`, and printing it, which includes the distances, the changes in rank and the columns that `--stems` and `--fill-missed` add. On generated inventories, `scores`, `neighbors` and `moves` are compared with a plain model. With `--stems`, all four commands are compared with what they print for trees that a model combined, and with `--fill-missed`, for a file that a model filled in.
 - The order of the filled-in trees among themselves.
 - That `verify` goes through every census, and exits with 1 for a difference.
