@@ -60,6 +60,59 @@ test "a gap is corrected for as an edge is" with scenarios {
   })
 }
 
+// A is at the inner corner of an L, C at an outer one, and B's neighborhood only touches the gap.
+test "the trees of an L-shaped plot are corrected, and --top keeps those that enter or leave it"
+    with scenarios {
+  with_tool(() => {
+    write_file(
+      "in",
+      """
+        tag,census,x,y,dbh,status
+        A,2020,15,10,20,alive
+        B,2020,11,10,30,alive
+        C,2020,30,0,10,alive
+        D,2020,26,0,10,alive
+        E,2020,0,10,40,alive
+        F,2020,4,10,20,alive
+        """,
+    )
+    l_shape = "--radius 4 --plot 0,0,30,20 --gap 15,10,30,20"
+    expect run_command("scores in {l_shape}") == prints("""
+      {scores_header}
+      2020,A,1,0.375000,0.750000,0.500000,2,2,0
+      2020,B,1,0.166667,1.000000,0.166667,5,6,-1
+      2020,C,1,0.250000,0.250000,1.000000,3,1,2
+      2020,D,1,0.250000,0.500000,0.500000,3,2,1
+      2020,E,1,0.125000,0.500000,0.250000,6,5,1
+      2020,F,1,0.500000,1.000000,0.500000,1,2,-1
+      """)
+    expect run_command("moves in {l_shape} --top 2") == prints("""
+      Census 2020: 6 living trees, 4 near unmapped ground, 3 ranks move in the top 2
+      tag  old rank  new rank  change  old score  new score
+      F           1         2      -1   0.500000   0.500000
+      C           3         1      +2   0.250000   1.000000
+      D           3         2      +1   0.250000   0.500000
+      """)
+  })
+}
+
+test "a dead tree may be in a gap, but a living one can't be even a millimeter in" with scenarios {
+  with_tool(() => {
+    write_file(
+      "in",
+      """
+        tag,census,x,y,dbh,status
+        A,2010,15,10,20,alive
+        Snag,2010,20,15,,dead
+        A,2020,15,10,22,alive
+        B,2020,15.001,10.001,5,alive
+        """,
+    )
+    expect run_command("scores in --radius 4 --plot 0,0,30,20 --gap 15,10,30,20")
+      == refuses("in: line 5: this living tree isn't on mapped ground")
+  })
+}
+
 test "a mistake in the options is refused" with scenarios {
   with_tool(() => {
     expect run_command("scores plot.csv --radius 6")
@@ -98,6 +151,31 @@ test "a mistake in the file is refused with its line, and nothing is printed" wi
 
     write_file("in", "")
     expect run_command("scores in {method}") == refuses("in: there's no column named tag")
+  })
+}
+
+test "a tree that comes back to life is refused, even if its death is further down" with scenarios {
+  with_tool(() => {
+    write_file("in", header + "A,2020,0,0,3,alive\nB,2020,1,0,20,alive\nA,2010,0,0,,dead\n")
+    expect run_command("scores in {uncorrected}")
+      == refuses("in: line 2: this tree is alive, but was dead in an earlier census, on line 4")
+  })
+}
+
+test "a spreadsheet's export is scored, in a map projection's coordinates" with scenarios {
+  with_tool(() => {
+    lines: List<Text> = [
+      "\u{feff}Status,Note,DBH,Y,X,Census,Tag\r\n",
+      "alive,\"hollow,\r\nleaning\",10,4000050,5e+05,2020,\"A,1\"\r\n",
+      ",,,,,,\r\n",
+      "alive,,25,4000050,500002,2020,B\r\n",
+    ]
+    write_file("in", lines.join(""))
+    expect run_command("scores in --radius 2 --plot 500000,4000000,500100,4000100") == prints("""
+      {scores_header}
+      2020,"A,1",1,1.250000,0.500000,2.500000,1,1,0
+      2020,B,1,0.200000,1.000000,0.200000,2,2,0
+      """)
   })
 }
 
@@ -178,6 +256,20 @@ test "neighbors lists the largest contribution first, and leaves out the dead" w
       2015,A2,A1,4.000,0.166667,0.177966
       2015,B1,B3,3.000,0.280000,0.280000
       2015,B3,B1,3.000,0.396825,0.396825
+      """)
+  })
+}
+
+test "neighbors gives the real distance of a pair that's scored as 0.1 m apart" with scenarios {
+  with_tool(() => {
+    rows = "A,1,0,0,10,alive\nB,1,-0.05,0,20,alive\nC,1,3,4,40,alive\nD,1,1,0,,dead\n"
+    write_file("in", header + rows)
+    expect run_command("neighbors in --radius 5 --no-correction") == prints("""
+      census,tag,neighbor,distance,old_contribution,new_contribution
+      1,A,B,0.050,20.000000,20.000000
+      1,A,C,5.000,0.800000,0.800000
+      1,B,A,0.050,5.000000,5.000000
+      1,C,A,5.000,0.050000,0.050000
       """)
   })
 }
@@ -382,6 +474,14 @@ test "every command refuses a mistake about a stem, or its tree, with its line" 
     expect run_command("{command} --radius 6 --stems shoot")
       == refuses("in: there's no column named shoot")
     expect run_command("{command} --radius 6 --stems DBH")
+      == refuses("in: the column dbh is already read, and can't hold stems' labels")
+  })
+}
+
+test "a column that's already read can't hold the labels, even if no other could" with scenarios {
+  with_tool(() => {
+    write_file("in", header + "A,2020,0,0,10,alive\n")
+    expect run_command("verify in --radius 6 --stems DBH")
       == refuses("in: the column dbh is already read, and can't hold stems' labels")
   })
 }
@@ -684,6 +784,31 @@ test "a tree isn't filled in on top of itself under a mistyped tag" with scenari
       2015,B,1,0.125000,1.000000,0.125000,2,2,0,no
       2020,007,1,0.458333,1.000000,0.458333,1,1,0,no
       2020,B,1,0.136364,1.000000,0.136364,2,2,0,no
+      """)
+  })
+}
+
+test "a newcomer only keeps a tree out of the census that it's in" with scenarios {
+  with_tool(() => {
+    write_file(
+      "in",
+      """
+        tag,census,x,y,dbh,status
+        007,2000,0,0,10,alive
+        7,2005,0,0,12,alive
+        B,2005,3,0,30,alive
+        B,2010,3,0,30,alive
+        007,2020,0,0,20,alive
+        """,
+    )
+    expect run_command("scores in {uncorrected} --fill-missed") == prints("""
+      {scores_header},filled
+      2000,007,0,0.000000,1.000000,0.000000,1,1,0,no
+      2005,7,1,0.833333,1.000000,0.833333,1,1,0,no
+      2005,B,1,0.133333,1.000000,0.133333,2,2,0,no
+      2010,B,1,0.166667,1.000000,0.166667,2,2,0,no
+      2010,007,1,0.666667,1.000000,0.666667,1,1,0,yes
+      2020,007,0,0.000000,1.000000,0.000000,1,1,0,no
       """)
   })
 }
