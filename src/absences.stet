@@ -1,5 +1,5 @@
 // Finds where a tree has no row in a census, but has one on each side of it.
-import ./inventory { Record }
+import ./records { Record, are_distinct }
 
 pub spec fn is_rising(numbers: [Int]) -> Bool {
   every a in 0..numbers.size {
@@ -30,19 +30,6 @@ pub fn numbers_between(numbers: [Int], after: Int, before: Int) -> [Int] {
 
   rest = numbers[numbers.partition_point(number => number <= after)..]
   rest[..rest.partition_point(number => number < before)]
-}
-
-pub spec fn has_row(records: [Record], tag: Text, census: Int) -> Bool {
-  any record in records { record.tag == tag and record.census == census }
-}
-
-// Whether no tree is twice in one census.
-pub spec fn are_distinct(records: [Record]) -> Bool {
-  every a in 0..records.size {
-    every b in 0..a {
-      records[b].tag != records[a].tag or records[b].census != records[a].census
-    }
-  }
 }
 
 // Whether these are two records of one tree, in order, with none of its own in between.

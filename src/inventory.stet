@@ -1,25 +1,13 @@
 // Reads a forest's inventory: a CSV file with one row for each tree, or stem, in each census.
 import csv
 import unicode
-import ./absences { are_distinct }
 import ./missed
+import ./records {
+  Census, Record, are_censuses_of, are_distinct, into_censuses, stay_dead, trees_stay_dead,
+}
 import ./sheet
 import ./stems { BadTree, Stem, is_flawed, is_tree_of, tree_of }
-import ./trees { Centimeters, Diameter, Point, Status, Tree, parse_coordinate }
-
-// A tree in one census. `line` is that of its first row there. A tree that's filled in has no row,
-// and takes its line from the earlier census that it's filled in from.
-pub data Record {
-  line: Int,
-  tag: Text,
-  census: Int,
-  tree: Tree,
-  living_stems: Int,
-  is_filled: Bool = false,
-}
-
-// The records are in the order of their first rows.
-pub data Census { number: Int, records: List<Record> }
+import ./trees { Centimeters, Diameter, Point, Status, parse_coordinate }
 
 pub data MissingColumn { name: Text }
 pub data RepeatedColumn { line: Int, name: Text }
@@ -335,16 +323,6 @@ fn combine(stems: [Stem]) -> List<Record> {
   records
 }
 
-spec fn trees_stay_dead(records: [Record]) -> Bool {
-  every was in records {
-    every now in records {
-      if was.tag == now.tag and was.census < now.census and was.tree.status == :dead {
-        now.tree.status == :dead
-      }
-    }
-  }
-}
-
 fn into_records(stems: [Stem], has_labels: Bool) -> List<Record> {
   proved require has_labels
     or every stem in stems { stem.label is none and stem.position is not none }
@@ -382,32 +360,6 @@ fn read_records(text: Str, stem_column: Text?, fills_missed: Bool) -> List<Recor
   if fills_missed { with_missed(records, stems) } else { records }
 }
 
-// Each census that has a tree is listed once, earliest first, with just its own trees.
-spec fn are_censuses_of(censuses: [Census], records: [Record]) -> Bool {
-  (every census in censuses {
-    census.records == records.filter(record => record.census == census.number)
-      and census.records.size > 0
-  })
-    and (every record in records {
-      any census in censuses { census.number == record.census }
-    })
-    and (every a in 0..censuses.size {
-      every b in 0..a { censuses[b].number < censuses[a].number }
-    })
-}
-
-fn into_censuses(records: [Record]) -> List<Census> {
-  claim are_censuses_of(result, records)
-
-  var censuses = List<Census>()
-  for number, members in take records.group_by(record => record.census) {
-    censuses.push(Census { number, records: members })
-  }
-
-  censuses.sort_by(census => census.number)
-  censuses
-}
-
 // Returns the censuses from earliest to latest. With no `stem_column`, each row is a whole tree.
 // With `fills_missed`, the trees that a census missed come after its own.
 pub fn read(text: Str, stem_column: Text? = none, fills_missed: Bool = false) -> List<Census> {
@@ -437,12 +389,4 @@ pub fn read(text: Str, stem_column: Text? = none, fills_missed: Bool = false) ->
   }
 
   into_censuses(read_records(text, stem_column, fills_missed))
-}
-
-spec fn stay_dead(earlier: Census, later: Census) -> Bool {
-  every was in earlier.records {
-    every now in later.records {
-      if was.tag == now.tag and was.tree.status == :dead { now.tree.status == :dead }
-    }
-  }
 }

@@ -6,9 +6,10 @@ import cli
 import csv
 import io
 import system
-import ./inventory { BadRecord, Census, ColumnInUse, MissingColumn, RepeatedColumn }
+import ./inventory { BadRecord, ColumnInUse, MissingColumn, RepeatedColumn }
 import ./moves
 import ./options { MethodOptions, RadiusInMeters }
+import ./records { Census }
 import ./reports { Columns, Scored }
 import ./scoring { Method, Ranking, contributions, grid_of }
 import ./stems { BadTree }

@@ -1,10 +1,7 @@
 // Fills in the trees that a crew overlooked in one census, and found again in a later one.
-import ./absences {
-  Absence, absences_in, are_distinct, census_numbers, has_row, is_absent, is_rising,
-  numbers_between,
-}
-import ./inventory { Record }
+import ./absences { Absence, absences_in, census_numbers, is_absent, is_rising, numbers_between }
 import ./newcomers { Occupants, has_newcomer, occupants_of }
+import ./records { Record, are_distinct, has_row }
 import ./stems { Stem }
 import ./trees { Centimeters, Diameter, Status, Tree }
 import ./trunks { are_alive_and_near, are_one_trunk, loses_every_stem, stems_by_tree }

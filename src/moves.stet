@@ -1,6 +1,6 @@
 // Shows which places in the old ranking the correction would change, as a table for people.
 import unicode
-import ./inventory { Census }
+import ./records { Census }
 import ./scoring { Ranking }
 
 // Returns the standings whose rank changes, by their old rank. With `top`, it returns only those

@@ -1,6 +1,6 @@
 // Guesses whether an absent tree is in a census after all, under another tag.
-import ./absences { Absence, has_row }
-import ./inventory { Record }
+import ./absences { Absence }
+import ./records { Record, has_row }
 import ./trees { Point }
 
 // Whether a tree with no row in the earlier record's census is alive on its spot in this one.

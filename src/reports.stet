@@ -1,7 +1,7 @@
 // Writes the results as CSV, for R, Python or a spreadsheet.
 import csv
 import io
-import ./inventory { Census, Record }
+import ./records { Census, Record }
 import ./scoring { Ranking, contributions, grid_of }
 import ./trees { Meters, Point, Radius }
 

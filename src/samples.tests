@@ -1,6 +1,6 @@
 // Trees for the other tests.
 import random
-import ./inventory { Census, Record }
+import ./records { Census, Record }
 import ./trees { Centimeters, Coordinate, Diameter, Point, Tree }
 
 pub fn living(x: Coordinate, y: Coordinate, diameter: Diameter = 10) -> Tree {

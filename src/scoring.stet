@@ -3,9 +3,9 @@
 import ./correction { Millionths, Score, Share, corrected, is_quotient, mapped_share }
 import ./grid { Grid, old_neighbors }
 import ./ground { Ground }
-import ./inventory { Census, Record }
 import ./old_module { OldModule, PairScore }
 import ./ranks { rank }
+import ./records { Census, Record }
 import ./trees { Point, Radius, Tree }
 
 // With no ground, the edge correction is off.

@@ -1,6 +1,6 @@
 // Guesses whether the records on each side of an absence are of the same trunk.
 import ./absences { Absence }
-import ./inventory { Record }
+import ./records { Record }
 import ./stems { Stem }
 import ./trees { is_in_reach }
 

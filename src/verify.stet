@@ -1,7 +1,7 @@
 // Runs the old loop over a census, so that researchers can see the grid agree on their own data.
 import ./grid { Grid }
-import ./inventory { Census }
 import ./old_module { OldModule, OldResult }
+import ./records { Census }
 import ./scoring { Competition }
 
 // Returns the indexes of the trees whose neighbors or uncorrected score aren't exactly the old
