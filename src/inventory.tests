@@ -1,3 +1,5 @@
+import csv
+import ./headers { ColumnInUse, MissingColumn, RepeatedColumn }
 import ./samples { dead, living, one_stem }
 import ./stems { BadTree }
 
@@ -79,7 +81,8 @@ test "a dead tree can't come back, whatever the order of the rows" {
 }
 
 // With so few tags and censuses, generated rows often repeat a tree or bring one back to life.
-data Sighting { tag: Tag, census: Year, status: StatusWord }
+data Sighting { tag: Tag, census: Year, status: Finding }
+type Finding = alive | dead
 type Tag = ash | beech | cedar | elm
 type Year = Int where -1 <= it <= 2
 

@@ -6,11 +6,13 @@ import cli
 import csv
 import io
 import system
-import ./inventory { BadRecord, ColumnInUse, MissingColumn, RepeatedColumn }
+import ./headers { ColumnInUse, MissingColumn, RepeatedColumn }
+import ./inventory
 import ./moves
 import ./options { MethodOptions, RadiusInMeters }
 import ./records { Census }
 import ./reports { Columns, Scored }
+import ./rows { BadRecord }
 import ./scoring { Method, Ranking, contributions, grid_of }
 import ./stems { BadTree }
 import ./trees { Radius }

@@ -19,22 +19,3 @@ pub fn without_padding(text: Str) -> Text {
 
   tidied
 }
-
-// A text's first row, and the line on which it starts.
-pub data Header { line: Int, cells: List<Text> }
-
-// An empty text's header has no cells.
-pub fn header_of(text: Str) -> Header {
-  var reader = csv.reader(text, ',')
-  cells: List<Text> = if reader.next() { reader.row } else { [] }
-  Header { line: reader.line, cells }
-}
-
-// Returns `text` with these names, which mustn't need quotes, in place of its header.
-pub fn with_names(text: Str, header: Header, names: [Text]) -> Text {
-  last_line = header.line + header.cells.sum(cell => cell.count("\n"))
-  var rows: Str = text
-  for _ in 0..last_line { rows = rows.cut('\n').1 else "" }
-
-  "{"\n".repeat(last_line - 1)}{names.join(",")}\n{rows}"
-}
