@@ -1,4 +1,7 @@
 // Combines the stems that share a tag in one census into one tree.
+part proofs/stems
+
+import ./records { Record }
 import ./trees { Centimeters, Diameter, Point, Status, Tree, is_in_reach }
 
 // How far a living stem may be from where its tree stands, in millimeters.
@@ -112,7 +115,7 @@ pub fn BadTree.message(self) -> Text {
   "line {@line}: {reason}"
 }
 
-pub spec fn is_tree_of(tree: Tree, stems: [Stem]) -> Bool {
+spec fn is_tree_of(tree: Tree, stems: [Stem]) -> Bool {
   is_status_of(tree.status, stems)
     and stands_at(tree.position, stems)
     and every stem in stems { not stem.strays_from(tree.position) }
@@ -128,7 +131,7 @@ pub spec fn is_flawed(stems: [Stem], line: Int) -> Bool {
 }
 
 // The stems are in the order of the file.
-pub fn tree_of(stems: [Stem]) -> Tree {
+fn tree_of(stems: [Stem]) -> Tree {
   require stems.size > 0
   claim if succeeds { is_tree_of(result, stems) }
   claim if fails BadTree { line, .. } { is_flawed(stems, line) }
@@ -154,4 +157,113 @@ pub fn tree_of(stems: [Stem]) -> Tree {
 pub proof fn order_is_ignored(stems: [Stem], shuffled: [Stem], tree: Tree, other: Tree) {
   require is_permutation(stems, shuffled), is_tree_of(tree, stems), is_tree_of(other, shuffled)
   claim tree == other
+}
+
+spec fn is_record_of(record: Record, own: [Stem]) -> Bool {
+  own.first() is some(first)
+    and (record.line, record.tag, record.census) == (first.line, first.tag, first.census)
+    and is_tree_of(record.tree, own)
+    and record.living_stems == own.count(stem => stem.status != :dead)
+    and not record.is_filled
+}
+
+// Whether this is a tree of just that one row.
+spec fn is_copy_of(record: Record, stem: Stem) -> Bool {
+  (record.line, record.tag, record.census) == (stem.line, stem.tag, stem.census)
+    and stem.position == record.tree.position
+    and stem.status == record.tree.status
+    and not record.is_filled
+}
+
+pub fn record_of(stems: [Stem]) -> Record {
+  require stems.size > 0
+  claim if succeeds { is_record_of(result, stems) }
+  claim if fails BadTree { line, .. } { is_flawed(stems, line) }
+  claim if stems.size == 1 and stems[0].position is not none {
+    succeeds and is_copy_of(result, stems[0])
+  }
+
+  Stem { line, tag, census, .. } = stems[0]
+  Record {
+    line,
+    tag,
+    census,
+    tree: tree_of(stems),
+    living_stems: stems.count(stem => stem.is_alive()),
+  }
+}
+
+pub spec fn stems_of(stems: [Stem], tag: Text, census: Int) -> [Stem] {
+  stems.filter(stem => (stem.tag, stem.census) == (tag, census))
+}
+
+spec fn first_row(stems: [Stem], record: Record) -> Int {
+  stems.find_where(stem => stem.tag == record.tag and stem.census == record.census) else stems.size
+}
+
+// Whether the trees are in the order of their first rows, so that none is there twice.
+spec fn are_in_order(records: [Record], stems: [Stem]) -> Bool {
+  every a in 0..records.size {
+    every b in 0..a { first_row(stems, records[b]) < first_row(stems, records[a]) }
+  }
+}
+
+// Each tag in each census is one tree, which is made of all its stems and no others.
+pub spec fn are_trees_of(records: [Record], stems: [Stem]) -> Bool {
+  (every record in records {
+    is_record_of(record, stems_of(stems, record.tag, record.census))
+  })
+    and (every stem in stems {
+      any record in records { record.tag == stem.tag and record.census == stem.census }
+    })
+    and are_in_order(records, stems)
+}
+
+pub spec fn are_copies_of(records: [Record], stems: [Stem]) -> Bool {
+  records.size == stems.size and every at, stem in stems { is_copy_of(records[at], stem) }
+}
+
+// Whether each row has a position, and is the only one with its tag in its census.
+spec fn are_whole_trees(stems: [Stem]) -> Bool {
+  (every stem in stems { stem.position is not none }) and every a in 0..stems.size {
+    every b in 0..a {
+      stems[b].tag != stems[a].tag or stems[b].census != stems[a].census
+    }
+  }
+}
+
+// Returns one record for each tag in each census, in the order of their first rows.
+pub fn combine(stems: [Stem]) -> List<Record> {
+  claim if succeeds { are_trees_of(result, stems) }
+  claim if fails BadTree { line, .. } {
+    any stem in stems { is_flawed(stems_of(stems, stem.tag, stem.census), line) }
+  }
+
+  // Rows that could be read without their labels give the same trees, in the same order.
+  claim if are_whole_trees(stems) { succeeds and are_copies_of(result, stems) }
+
+  var waiting = stems.group_by(stem => (stem.tag, stem.census)), records = List<Record>()
+  for at, stem in stems {
+    invariant every key, own in waiting { own == stems_of(stems, key.0, key.1) and own.size > 0 }
+    invariant every record in records {
+      is_record_of(record, stems_of(stems, record.tag, record.census))
+    }
+
+    invariant every record in records { first_row(stems, record) < at }
+    invariant every done in stems[..at] { not waiting.has((done.tag, done.census)) }
+    invariant every other in stems {
+      waiting.has((other.tag, other.census))
+        or any record in records { record.tag == other.tag and record.census == other.census }
+    }
+
+    invariant are_in_order(records, stems)
+    invariant if are_whole_trees(stems) { are_copies_of(records, stems[..at]) }
+
+    // A tree takes the place of its first row.
+    own = waiting.swap_remove((stem.tag, stem.census)) else continue
+    proof if are_whole_trees(stems) { is_alone(stems, at) }
+    records.push(record_of(own))
+  }
+
+  records
 }
