@@ -16,7 +16,7 @@ pub spec fn has_no_repeats(stems: [Stem]) -> Bool {
 pub fn refuse_repeats(stems: [Stem]) {
   claim succeeds == has_no_repeats(stems)
 
-  var seen = Map<(Text, Text?, Int), Int>()
+  var seen = Map<(Text, Text, Int), Int>()
   for at, stem in stems {
     invariant every key, index in seen {
       0 <= index < at and key == (stems[index].tag, stems[index].label, stems[index].census)
@@ -47,7 +47,7 @@ pub spec fn has_no_revivals(stems: [Stem]) -> Bool {
 pub fn refuse_revivals(stems: [Stem]) {
   claim succeeds == has_no_revivals(stems)
 
-  var first_deaths = Map<(Text, Text?), Int>()
+  var first_deaths = Map<(Text, Text), Int>()
   for at, stem in stems {
     invariant every key, index in first_deaths {
       0 <= index < at

@@ -1,6 +1,6 @@
 import csv
 import ./headers { ColumnInUse, MissingColumn, RepeatedColumn }
-import ./samples { dead, living, one_stem }
+import ./samples { by_stem, dead, living, one_stem }
 import ./stems { BadTree }
 
 const header = "tag,census,x,y,dbh,status\n"
@@ -196,8 +196,8 @@ fn LineLayout.text(self, cells: [Text], is_padded: Bool) -> Text {
 
 type Outcome = accepted(List<Census>) | bad_csv(csv.ParseError) | bad_record(BadRecord) | refused
 
-fn outcome_of(text: Str, stem_column: Text?) -> Outcome {
-  censuses = read(text, stem_column) catch e {
+fn outcome_of(text: Str, options: FileOptions) -> Outcome {
+  censuses = read(text, options) catch e {
     return match e {
       csv.ParseError(problem) => :bad_csv(problem)
       BadRecord(problem) => :bad_record(problem)
@@ -214,16 +214,16 @@ test "spaces and tabs around the cells change neither what's read nor why it's r
   has_stems: Bool,
   has_byte_order_mark: Bool,
 ) {
-  stem_column: Text? = if has_stems { "stem" } else { none }
+  options = if has_stems { by_stem } else { FileOptions {} }
   start = if has_byte_order_mark { "\u{feff}" } else { "" }
   names: List<Text> = ["tag", "stem", "census", "x", "y", "dbh", "status"]
   var bare = start + top.text(names, false), padded = start + top.text(names, true)
-  expect outcome_of(padded, stem_column) == outcome_of(bare, stem_column)
+  expect outcome_of(padded, options) == outcome_of(bare, options)
   for (next, layout) in rows {
     cells: List<Text> = [next.tag.name, "", "{next.census}", "1.5", "-2", "7", next.status.name]
     (bare_row, padded_row) = (layout.text(cells, false), layout.text(cells, true))
-    expected = outcome_of(bare + bare_row, stem_column)
-    expect outcome_of(padded + padded_row, stem_column) == expected
+    expected = outcome_of(bare + bare_row, options)
+    expect outcome_of(padded + padded_row, options) == expected
 
     // Most refusals would hide the rows below, but a later quote may close an open one.
     if expected is :accepted(_) | :bad_csv(csv.ParseError { kind: :unclosed_quote, .. }) {
@@ -273,7 +273,7 @@ test "a header is refused just if two columns share a name, and its rows keep th
 
 const stem_header = "tag,stem,census,x,y,dbh,status\n"
 
-fn read_with_stems(rows: [Str]) -> List<Census> { read(stem_header + rows.join("\n"), "stem") }
+fn read_with_stems(rows: [Str]) -> List<Census> { read(stem_header + rows.join("\n"), by_stem) }
 
 test "the rows with one tag in one census are one tree, in the place of the first" {
   censuses = read_with_stems([
@@ -292,19 +292,21 @@ test "the rows with one tag in one census are one tree, in the place of the firs
   ]
 }
 
+fn labeled_in(stem_column: Str) -> FileOptions { FileOptions { stem_column } }
+
 test "the labels' column is matched like any other, and can't be one that's already read" {
-  expect read("\u{a0}StemTag,{header}1,a,1,0,0,5,alive", " STEMTAG\u{a0}").size == 1
-  expect read(header, "Stem") fails MissingColumn { name: "stem" }
-  expect read(",{header}", each("", " ")) fails MissingColumn { .. }
-  expect read(stem_header, each("tag", "Census", " x", "Y", "dbh", "status")) fails ColumnInUse {
-    ..,
-  }
+  expect read("\u{a0}StemTag,{header}1,a,1,0,0,5,alive", labeled_in(" STEMTAG\u{a0}")).size == 1
+  expect read(header, labeled_in("Stem")) fails MissingColumn { name: "stem" }
+  expect read(",{header}", labeled_in(each("", " "))) fails MissingColumn { .. }
+
+  in_use = each("tag", "Census", " x", "Y", "dbh", "status")
+  expect read(stem_header, labeled_in(in_use)) fails ColumnInUse { .. }
 }
 
 // A capital sigma has two small forms, and the Deseret letters take four bytes each.
 test "case is ignored in any alphabet" {
   (heading, column) = each(("ΚΟΡΜΌΣ", "κορμός"), ("ствол", "СТВОЛ"), ("Größe", "GRÖẞE"), ("𐐀", "𐐨"))
-  expect read("{heading},{header}1,a,1,0,0,5,alive", column).size == 1
+  expect read("{heading},{header}1,a,1,0,0,5,alive", labeled_in(column)).size == 1
   expect read("{heading},{column},{header}") fails RepeatedColumn { line: 1, .. }
 }
 
@@ -322,7 +324,7 @@ test "labels are trimmed and then compared exactly, within their tree" {
   }
 
   distinct = ["7", "007", "a", "A", "", "NA"].map(label => "a,{label},1,0,0,5,alive\n")
-  expect read(stem_header + distinct.join(""), "stem")[0].records[0].living_stems == 6
+  expect read(stem_header + distinct.join(""), by_stem)[0].records[0].living_stems == 6
 }
 
 test "a dead stem can't come back, but its tree can resprout under a new label" {
@@ -366,7 +368,7 @@ test "a file that's accepted without labels has the same trees with any" (
     row = "{next.tag.name},{label?.name else ""},{next.census},{at * 9},0,{at + 1}.001,{next.status.name}\n"
     expected = read(text + row) catch _ { continue }
     text.add(row)
-    expect read(text, "stem") == expected
+    expect read(text, by_stem) == expected
   }
 }
 
@@ -374,7 +376,8 @@ test "a file that's accepted without labels has the same trees with any" (
 test "filled-in trees come after a census's own, in the order of their tags' first rows" {
   rows = ["b,4,0,0,,dead", "a,1,0,0,5,alive", "b,1,0,0,5,alive", "a,3,0,0,5,alive"]
   text = header + rows.join("\n") + "\nb,3,0,0,5,alive\nc,2,0,0,,dead"
-  expect read(text, fills_missed: true)[1].records.map(record => (record.tag, record.line))
+  expect read(text, FileOptions { fill_missed: true })[1].records
+      .map(record => (record.tag, record.line))
     == [("c", 7), ("b", 4), ("a", 3)]
   expect read(text)[1].records.size == 1
 }

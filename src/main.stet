@@ -6,12 +6,13 @@ import cli
 import csv
 import io
 import system
+import ./file_options { FileOptions }
 import ./headers { ColumnInUse, MissingColumn, RepeatedColumn }
 import ./inventory
 import ./moves
 import ./options { MethodOptions, RadiusInMeters }
 import ./records { Census }
-import ./reports { Columns, Scored }
+import ./reports { Scored }
 import ./rows { BadRecord }
 import ./scoring { Method, Ranking, contributions, grid_of }
 import ./stems { BadTree }
@@ -30,11 +31,6 @@ type Command =
   // check the grid against the old module's slow loop
   | verify(file: cli.File, VerifyOptions, FileOptions)
 
-data FileOptions {
-  stems: Text?,  // each row is a stem, labeled in this column, and rows with one tag are one tree
-  fill_missed: Bool,  // estimate a tree that has no row in a census, but is alive before and after
-}
-
 data MoveOptions {
   top: Places?,  // only trees that are in the first N places, before or after
 }
@@ -46,16 +42,15 @@ data VerifyOptions {
 }
 
 Command is cli.Cli
-FileOptions is cli.Cli { stems as "--stems COLUMN" }
 VerifyOptions is cli.Cli { radius as "--radius METERS" }
 MoveOptions is cli.Cli { top as "--top N" }
 
 type BadInput { message: Text }
 type Disagreement {}
 
-fn read_censuses(file: cli.File, rows: FileOptions) -> List<Census> {
+fn read_censuses(file: cli.File, file_options: FileOptions) -> List<Census> {
   text = io.read_text(file.path()) catch e { fail BadInput { message: "{e}" } }
-  inventory.read(text, rows.stems, rows.fill_missed) catch e {
+  inventory.read(text, file_options) catch e {
     reason = match e {
       csv.ParseError(problem) => "{problem}"
       csv.RecordError(problem) => "{problem}"
@@ -64,7 +59,7 @@ fn read_censuses(file: cli.File, rows: FileOptions) -> List<Census> {
         "two columns have the same name, {column.name}, on line {column.line}"
       ColumnInUse(column) =>
         "the column {column.name} is already read, and can't hold stems' labels"
-      BadRecord(problem) => problem.message(has_stems: rows.stems is not none)
+      BadRecord(problem) => problem.message(file_options)
       BadTree(problem) => problem.message()
     }
 
@@ -76,12 +71,10 @@ fn method_of(options: MethodOptions) -> Method {
   options.method() catch e { fail BadInput { message: "{e}" } }
 }
 
-fn score_file(file: cli.File, rows: FileOptions, method: Method) -> List<Scored> {
+fn score_file(file: cli.File, file_options: FileOptions, method: Method) -> List<Scored> {
   // Every census that was read is kept, in order, beside its own ranking.
   claim if succeeds {
-    any inventory.read(_, _, _) returned censuses {
-      result.map(scored => scored.census) == censuses
-    }
+    any inventory.read(_, _) returned censuses { result.map(scored => scored.census) == censuses }
   }
 
   claim if succeeds {
@@ -93,7 +86,7 @@ fn score_file(file: cli.File, rows: FileOptions, method: Method) -> List<Scored>
   }
 
   var results = List<Scored>()
-  for census in take read_censuses(file, rows) {
+  for census in take read_censuses(file, file_options) {
     ranking = Ranking.of(census, method) catch e {
       fail BadInput { message: "{file}: line {e.line}: {e.reason.message}" }
     }
@@ -105,9 +98,9 @@ fn score_file(file: cli.File, rows: FileOptions, method: Method) -> List<Scored>
 }
 
 // Prints each census's verdict as soon as it's known, since the old loop can take minutes.
-fn verify_file(file: cli.File, rows: FileOptions, radius: Radius) {
+fn verify_file(file: cli.File, file_options: FileOptions, radius: Radius) {
   var agrees = true
-  for census in read_censuses(file, rows) {
+  for census in read_censuses(file, file_options) {
     differing = verify.find_differences(grid_of(census, radius))
     if not differing.is_empty() { agrees = false }
     io.write_stdout(verify.describe(census, differing))
@@ -125,16 +118,14 @@ spec fn Command.method_options(self) -> MethodOptions? {
 
 spec fn Command.file_options(self) -> FileOptions {
   match self {
-    :scores(_, _, rows) | :neighbors(_, _, rows) | :moves(_, _, _, rows) | :verify(_, _, rows) =>
-      rows
+    :scores(_, _, options) | :neighbors(_, _, options) | :verify(_, _, options) => options
+    :moves(_, _, _, options) => options
   }
 }
 
 fn run(command: Command) {
   // Every command reads the file as --stems and --fill-missed say to.
-  claim before inventory.read(_, stems, fill_missed) {
-    command.file_options() == FileOptions { stems, fill_missed }
-  }
+  claim before inventory.read(_, file_options) { command.file_options() == file_options }
 
   // Trees are scored with the radius and the ground that the command line gave.
   claim before Ranking.of(_, method) {
@@ -151,22 +142,21 @@ fn run(command: Command) {
   }
 
   match command {
-    :scores(file, options, rows) => {
-      results = score_file(file, rows, method_of(options))
-      columns = Columns { has_stems: rows.stems is not none, has_filled: rows.fill_missed }
-      io.with_stdout(add => reports.write_scores(results, columns, add))
+    :scores(file, options, file_options) => {
+      results = score_file(file, file_options, method_of(options))
+      io.with_stdout(add => reports.write_scores(results, file_options, add))
     }
-    :neighbors(file, options, rows) => {
+    :neighbors(file, options, file_options) => {
       method = method_of(options)
-      results = score_file(file, rows, method)
+      results = score_file(file, file_options, method)
       io.with_stdout(add => reports.write_neighbors(results, method.radius, add))
     }
-    :moves(file, options, shown, rows) => {
-      results = score_file(file, rows, method_of(options))
+    :moves(file, options, shown, file_options) => {
+      results = score_file(file, file_options, method_of(options))
       tables = results.map(result => moves.describe(result.census, result.ranking, shown.top))
       io.with_stdout(add => add(tables.join("\n")))
     }
-    :verify(file, options, rows) => verify_file(file, rows, options.radius.units)
+    :verify(file, options, file_options) => verify_file(file, file_options, options.radius.units)
   }
 }
 

@@ -1,3 +1,4 @@
+import ./file_options { FileOptions }
 import ./inventory
 import ./samples { dead, living, one_stem }
 
@@ -85,13 +86,13 @@ type Survey = [[Visit?; 5]; 3]
 fn Visit.has_row(self) -> Bool { @stems.any(stem => stem != :no_row) }
 
 // Leaves out any row that would bring a dead stem back, and without labels, the second stem's.
-fn acceptable(take survey: Survey, has_labels: Bool) -> Survey {
+fn acceptable(take survey: Survey, has_stems: Bool) -> Survey {
   for edit visits in survey {
     var has_died = [false, false]
     for edit drawn in visits {
       edit visit = drawn else continue
       for label, edit stem in visit.stems {
-        if (stem is :alive and has_died[label]) or (label > 0 and not has_labels) { stem = :no_row }
+        if (stem is :alive and has_died[label]) or (label > 0 and not has_stems) { stem = :no_row }
         if stem is :dead { has_died[label] = true }
       }
 
@@ -139,18 +140,21 @@ fn should_fill(survey: Survey, tag: Int, census: Int) -> Bool {
   not newcomers.any(visit => visit.spot == earlier.spot and visit.stems.has(:alive))
 }
 
-fn expect_rules_are_followed(drawn: Survey, has_labels: Bool) {
-  survey = acceptable(drawn, has_labels)
-  stem_column: Text? = if has_labels { "stem" } else { none }
-  for census in inventory.read(survey_text(survey), stem_column, fills_missed: true) {
+fn expect_rules_are_followed(drawn: Survey, has_stems: Bool) {
+  survey = acceptable(drawn, has_stems)
+  stem_column: Text? = if has_stems { "stem" } else { none }
+  for census in inventory.read(survey_text(survey), FileOptions {
+    stem_column,
+    fill_missed: true,
+  }) {
     filled = census.records.filter(record => record.is_filled).map(record => record.tag)
     expected = [0, 1, 2].filter(tag => should_fill(survey, tag, census.number))
     expect filled.sorted() == expected.map(tag => "{tag}")
   }
 }
 
-test "just the trees that the rules allow are filled in" (survey: Survey, has_labels: Bool) {
-  expect_rules_are_followed(survey, has_labels)
+test "just the trees that the rules allow are filled in" (survey: Survey, has_stems: Bool) {
+  expect_rules_are_followed(survey, has_stems)
 }
 
 // The stems of another tree, and those of a later census, have the same labels.
@@ -159,7 +163,7 @@ test "only the tree's own stems, in the nearest two censuses, say whether it's o
   later = Visit { spot: :corner, stems: [each(Finding.all), each(Finding.all)] }
   other = Visit { spot: :beyond, stems: each([:alive, :dead], [:dead, :alive], [:dead, :dead]) }
   survey: Survey = [[earlier, none, later, none, other], [other; 5], [none; 5]]
-  expect_rules_are_followed(survey, has_labels: true)
+  expect_rules_are_followed(survey, has_stems: true)
 }
 
 // The missed tree is absent from two censuses, and is found again somewhere else.
@@ -176,5 +180,5 @@ test "only a living newcomer on its very spot keeps a tree out, and only of that
     beside,
   ]
   survey: Survey = [[standing, standing, none, none, beside], other, [none; 5]]
-  expect_rules_are_followed(survey, has_labels: true)
+  expect_rules_are_followed(survey, has_stems: true)
 }

@@ -1,14 +1,12 @@
 // Writes the results as CSV, for R, Python or a spreadsheet.
 import csv
 import io
+import ./file_options { FileOptions }
 import ./records { Census, Record }
 import ./scoring { Ranking, contributions, grid_of }
 import ./trees { Meters, Point, Radius }
 
 pub data Scored { census: Census, ranking: Ranking }
-
-// Which of its optional columns `scores` has.
-pub data Columns { has_stems: Bool, has_filled: Bool }
 
 fn stem_cells(record: Record) -> List<Text> {
   :alive(diameter) = record.tree.status else panic("only a living tree is scored")
@@ -16,11 +14,12 @@ fn stem_cells(record: Record) -> List<Text> {
   ["{record.living_stems}", "{diameter}", "{Meters.units(x)}", "{Meters.units(y)}"]
 }
 
-pub fn write_scores(results: [Scored], columns: Columns, add: fn([u8]) fails io.Error) {
+// Each of the file's options adds its columns at the end.
+pub fn write_scores(results: [Scored], options: FileOptions, add: fn([u8]) fails io.Error) {
   var out = csv.Writer.for_programs(',', line_ending: :lf)
   add("census,tag,neighbors,old_score,mapped_share,new_score,old_rank,new_rank,rank_change")
-  if columns.has_stems { add(",stems,dbh,x,y") }
-  add(if columns.has_filled { ",filled\n" } else { "\n" })
+  if options.stem_column is not none { add(",stems,dbh,x,y") }
+  add(if options.fill_missed { ",filled\n" } else { "\n" })
   for result in results {
     Scored { census, ranking } = result
     for at, standing in ranking.standings {
@@ -36,8 +35,8 @@ pub fn write_scores(results: [Scored], columns: Columns, add: fn([u8]) fails io.
         "{ranking.new_ranks[at]}",
         "{ranking.rise(at)}",
       ]
-      if columns.has_stems { cells.append(stem_cells(record)) }
-      if columns.has_filled {
+      if options.stem_column is not none { cells.append(stem_cells(record)) }
+      if options.fill_missed {
         cells.push(if record.is_filled { "yes" } else { "no" })
       }
 

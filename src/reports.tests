@@ -4,9 +4,11 @@
 import random
 import server/scenarios { CommandResult, run_command, write_file }
 import ./correction { Millionths, mapped_share }
+import ./file_options { FileOptions }
 import ./ground { Ground, Rectangle }
 import ./inventory
 import ./main
+import ./samples { by_stem }
 import ./trees { Point }
 
 // A tree on a lattice of whole meters. It's measured in 2010 and 2020, and grows in between.
@@ -273,7 +275,7 @@ test "with --stems, the reports are those of trees that were combined by hand" (
   for shoot in drawn {
     longer = shoots + [shoot]
     if combined_trees(longer) is none {
-      expect inventory.read(shoots_text(longer), "stem") fails _
+      expect inventory.read(shoots_text(longer), by_stem) fails _
     } else {
       shoots = longer
     }
@@ -363,10 +365,10 @@ test "with --fill-missed, the reports are those of a file that was filled in by 
   has_stems: Bool,
   reach: Reach,
 ) with scenarios {
-  stem_column: Text? = if has_stems { "stem" } else { none }
+  file_options = if has_stems { by_stem } else { FileOptions {} }
   var entries = List<Entry>()
   for entry in drawn {
-    _ = inventory.read(entries_text(entries + [entry]), stem_column) catch _ { continue }
+    _ = inventory.read(entries_text(entries + [entry]), file_options) catch _ { continue }
     entries.push(entry)
   }
 
@@ -401,8 +403,8 @@ test "a tree is filled in as it would be by hand, whichever censuses find it ali
     }
   }
 
-  filled = inventory.read(entries_text(entries), "stem", fills_missed: true)
-  by_hand = inventory.read(entries_text(entries + missed_entries(entries)), "stem")
+  filled = inventory.read(entries_text(entries), FileOptions { ..by_stem, fill_missed: true })
+  by_hand = inventory.read(entries_text(entries + missed_entries(entries)), by_stem)
   expect filled.map(census => census.records.map(record => record.tree))
     == by_hand.map(census => census.records.map(record => record.tree))
 }

@@ -1,6 +1,7 @@
 // Parses a CSV file's rows into stems, and says what's wrong with a row that's refused.
 import csv
 import unicode
+import ./file_options { FileOptions }
 import ./headers { header_of, with_names }
 import ./sheet
 import ./stems { Stem }
@@ -17,8 +18,8 @@ pub type Problem =
   | repeated_tag(earlier_line: Int)
   | already_dead(death_line: Int)
 
-pub fn BadRecord.message(self, has_stems: Bool) -> Text {
-  (noun, name) = if has_stems { ("stem", "stem") } else { ("tree", "tag") }
+pub fn BadRecord.message(self, options: FileOptions) -> Text {
+  (noun, name) = if options.stem_column is none { ("tree", "tag") } else { ("stem", "stem") }
   reason = match @problem {
     :hidden_rows => "a quoted cell seems to hold the rows below it (remove the stray quote, or the cell's line breaks)"
     :no_tag => "the tag is empty"
@@ -44,7 +45,7 @@ fn parse_diameter(text: Str) -> Diameter? { Diameter.of(try Centimeters.read(tex
 
 fn is_missing(cell: Str) -> Bool { cell == "" or cell == "NA" }
 
-fn Row.stem(self, line: Int, take label: Text?) -> Stem {
+fn Row.stem(self, line: Int, take label: Text, options: FileOptions) -> Stem {
   // csv only trims spaces and tabs, and a no-break space would make this the tag of another tree.
   tag = unicode.trim(@tag)
   if tag.is_empty() { fail BadRecord { line, problem: :no_tag } }
@@ -54,7 +55,7 @@ fn Row.stem(self, line: Int, take label: Text?) -> Stem {
   }
 
   // Crews often map only one of a tree's stems.
-  if label is not none and (is_missing(@x) or is_missing(@y)) {
+  if options.stem_column is not none and (is_missing(@x) or is_missing(@y)) {
     if is_missing(@x) != is_missing(@y) { fail BadRecord { line, problem: :half_position } }
     return Stem { line, tag, label, census: @census, position: none, status }
   }
@@ -72,9 +73,9 @@ fn refuse_hidden_rows(cells: [Text], line: Int) {
   }
 }
 
-pub fn read_stems(text: Str, stem_column: Text?) -> List<Stem> {
-  claim if succeeds and stem_column is none {
-    every stem in result { stem.label is none and stem.position is not none }
+pub fn read_stems(text: Str, options: FileOptions) -> List<Stem> {
+  claim if succeeds and options.stem_column is none {
+    every stem in result { stem.label == "" and stem.position is not none }
   }
 
   var tidied = sheet.without_padding(text)
@@ -82,7 +83,7 @@ pub fn read_stems(text: Str, stem_column: Text?) -> List<Stem> {
   refuse_hidden_rows(header.cells, header.line)
   needed = csv.column_names<Row>()
   tidied = with_names(tidied, header, header.match_columns(needed))
-  labels_at = stem_column.map(column => header.find_labels(column, needed))
+  labels_at = options.stem_column.map(column => header.find_labels(column, needed))
 
   var reader = csv.named_reader(tidied, ','), stems = List<Stem>()
   while reader.next() {
@@ -91,8 +92,8 @@ pub fn read_stems(text: Str, stem_column: Text?) -> List<Stem> {
     // A spreadsheet saves an empty row as commas.
     if reader.row.all(cell => cell.is_blank()) { continue }
     row = reader.decode<Row>(csv.RecordOptions { trim_cells: true })
-    label: Text? = if labels_at is some(at) { unicode.trim(reader.row[at]) } else { none }
-    stems.push(row.stem(reader.line, label))
+    label: Text = if labels_at is some(at) { unicode.trim(reader.row[at]) } else { "" }
+    stems.push(row.stem(reader.line, label, options))
   }
 
   stems

@@ -1,7 +1,10 @@
 // Trees for the other tests.
 import random
+import ./file_options { FileOptions }
 import ./records { Census, Record }
 import ./trees { Centimeters, Coordinate, Diameter, Point, Tree }
+
+pub const by_stem = FileOptions { stem_column: "stem" }
 
 pub fn living(x: Coordinate, y: Coordinate, diameter: Diameter = 10) -> Tree {
   Tree { position: Point { x, y }, status: :alive(diameter) }

@@ -1,6 +1,6 @@
 import ./ground { Rectangle }
 import ./inventory
-import ./samples { Planting, census_of, dead, living, scattered }
+import ./samples { Planting, by_stem, census_of, dead, living, scattered }
 import ./trees { Meters, Tree }
 
 fn square_plot(low: Int, high: Int) -> Method {
@@ -146,7 +146,7 @@ fn coppiced(forest: [Tree]) -> List<Tree> {
     for label in 1..=3 { text.add("{tag},{label},1,{x},{y},{life}\n") }
   }
 
-  inventory.read(text, "stem")[0].records.map(record => record.tree)
+  inventory.read(text, by_stem)[0].records.map(record => record.tree)
 }
 
 // A plot has only a few dozen edge trees, so it takes hundreds of plots to settle within 1%.

@@ -7,8 +7,8 @@ import ./trees { Centimeters, Diameter, Point, Status, Tree, is_in_reach }
 // How far a living stem may be from where its tree stands, in millimeters.
 const max_spread = 5000
 
-// One row of an inventory. If the file has a row for each tree, its stems have no labels.
-pub data Stem { line: Int, tag: Text, label: Text?, census: Int, position: Point?, status: Status }
+// One row of an inventory. A row that's a whole tree is that tree's only stem, with a blank label.
+pub data Stem { line: Int, tag: Text, label: Text, census: Int, position: Point?, status: Status }
 
 pub fn Stem.is_alive(self) -> Bool {
   claim result == (@status != :dead)
