@@ -61,19 +61,34 @@ spec fn is_all_of(own: [Record], records: [Record], tag: Text) -> Bool {
   }
 }
 
-// Returns each tree's records, earliest first. The tags are in the order of their first records.
-fn histories_of(records: [Record]) -> Map<Text, List<Record>> {
-  proved require are_distinct(records)
-  claim every record in records { result.has(record.tag) }
-  claim every tag, history in result { is_history(history) and is_all_of(history, records, tag) }
+// Whether `places` is the indexes of just this tree's records, in order.
+spec fn are_places_of(places: [Int], records: [Record], tag: Text) -> Bool {
+  is_rising(places)
+    and (every at in places { 0 <= at < records.size and records[at].tag == tag })
+    and every at, record in records {
+      if record.tag == tag { places.has(at) }
+    }
+}
 
-  var histories = Map<Text, List<Record>>()
-  for tag, own in take records.group_by(record => record.tag) {
-    prove are_distinct(own) and is_all_of(own, records, tag)
-    histories[tag] = own.sorted_by(record => record.census)
+// Groups the records' indexes, since copies would take as much memory again. The tags are in the
+// order of their first records.
+fn places_by_tag(records: [Record]) -> Map<Text, List<Int>> {
+  claim every record in records { result.has(record.tag) }
+  claim every tag, places in result { are_places_of(places, records, tag) }
+
+  List.filled_by(records.size, at => at).group_by(at => records[at].tag)
+}
+
+// Returns one tree's records, earliest first.
+fn history_at(places: [Int], records: [Record]) -> List<Record> {
+  proved require are_distinct(records)
+  claim every tag: Text {
+    if are_places_of(places, records, tag) {
+      is_history(result) and is_all_of(result, records, tag)
+    }
   }
 
-  histories
+  places.map(at => records[at]).sorted_by(record => record.census)
 }
 
 // Two records of one tree, with none of its own in between.
@@ -138,13 +153,14 @@ pub fn absences_in(records: [Record], numbers: [Int]) -> List<Absence> {
   claim are_apart(result)
 
   var absences = List<Absence>()
-  histories = histories_of(records)
-  for tag, history in histories {
+  by_tag = places_by_tag(records)
+  for tag, places in by_tag {
     invariant every done in absences { not _rest.has(done.earlier.tag) }
     invariant every earlier in records {
       _rest.has(earlier.tag) or lists_absences(absences, records, numbers, earlier)
     }
 
+    history = history_at(places, records)
     found = absences_of(history, numbers)
     prove every each in found { each.earlier.tag == tag and is_absence_in(each, records) }
     prove every earlier in history { lists_absences(found, records, numbers, earlier) }

@@ -9,6 +9,7 @@ import ./rows { BadRecord, read_stems }
 import ./stems {
   BadTree, Stem, are_copies_of, are_trees_of, combine, is_flawed, record_of, stems_of,
 }
+import ./trunks { no_trunk_is_replaced }
 
 fn into_records(stems: [Stem], options: FileOptions) -> List<Record> {
   proved require options.stem_column is not none
@@ -26,6 +27,9 @@ fn into_records(stems: [Stem], options: FileOptions) -> List<Record> {
       and any stem in stems { is_flawed(stems_of(stems, stem.tag, stem.census), line) }
   }
 
+  // A whole tree is its own only stem, so the rule about stems keeps none from being filled in.
+  claim if succeeds and options.stem_column is none { no_trunk_is_replaced(result, stems) }
+
   refuse_repeats(stems)
   refuse_revivals(stems)
 
@@ -33,7 +37,7 @@ fn into_records(stems: [Stem], options: FileOptions) -> List<Record> {
   if options.stem_column is none { stems.map(stem => record_of([stem])) } else { combine(stems) }
 }
 
-fn with_missed(take records: List<Record>, stems: [Stem]) -> List<Record> {
+fn with_missed(take records: List<Record>, take stems: List<Stem>) -> List<Record> {
   proved require are_distinct(records)
   claim result == records + missed.estimates(records, stems)
   claim if trees_stay_dead(records) { trees_stay_dead(result) }
@@ -43,11 +47,8 @@ fn with_missed(take records: List<Record>, stems: [Stem]) -> List<Record> {
 }
 
 fn read_records(text: Str, options: FileOptions) -> List<Record> {
-  var stems = read_stems(text, options)
+  stems = read_stems(text, options)
   records = into_records(stems, options)
-
-  // Rows with no labels say no more than their records, and filling in needs their memory.
-  if options.stem_column is none { stems = [] }
   if options.fill_missed { with_missed(records, stems) } else { records }
 }
 
@@ -63,8 +64,7 @@ pub fn read(text: Str, options: FileOptions = FileOptions {}) -> List<Census> {
     if into_records(stems, options) returns records {
       succeeds
         and if options.fill_missed {
-          labeled = if options.stem_column is none { stems[..0] } else { stems }
-          are_censuses_of(result, records + missed.estimates(records, labeled))
+          are_censuses_of(result, records + missed.estimates(records, stems))
         } else {
           are_censuses_of(result, records)
         }

@@ -115,8 +115,8 @@ spec fn covers(
 }
 
 // Returns a record for each tree in each census that missed it, in the order of the tags' first
-// records. `stems` is the rows that they were combined from, or empty if each row is a whole tree.
-pub fn estimates(records: [Record], stems: [Stem]) -> List<Record> {
+// records. `stems` is the rows that they were made from.
+pub fn estimates(records: [Record], take stems: List<Stem>) -> List<Record> {
   proved require are_distinct(records)
   claim every filled in result {
     any earlier in records {
@@ -186,6 +186,7 @@ pub fn estimates(records: [Record], stems: [Stem]) -> List<Record> {
     }
   }
 
+  spec all_stems = stems
   numbers = census_numbers(records)
   absences = absences_in(records, numbers)
   own_stems = stems_by_tree(absences, stems)
@@ -198,11 +199,11 @@ pub fn estimates(records: [Record], stems: [Stem]) -> List<Record> {
       }
     }
 
-    invariant every past in absences[..at] { covers(filled, records, stems, numbers, past) }
+    invariant every past in absences[..at] { covers(filled, records, all_stems, numbers, past) }
 
     if not are_one_trunk(absence.earlier, absence.later, own_stems) { continue }
     found = estimates_for(absence, numbers, occupants)
-    prove covers(found, records, stems, numbers, absence)
+    prove covers(found, records, all_stems, numbers, absence)
     filled.append(found)
   }
 

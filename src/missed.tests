@@ -40,12 +40,22 @@ test "a filled-in tree has the earlier one's line, position and stems" {
   }
 }
 
+// Fills in a file whose rows are these whole trees.
+fn estimates_among(records: [Record]) -> List<Record> {
+  stems = records.map(record => {
+    Record { line, tag, census, tree, .. } = record
+    Stem { line, tag, label: "", census, position: tree.position, status: tree.status }
+  })
+
+  estimates(records, stems)
+}
+
 fn found_dead(census: Int) -> Record { one_stem(2, "a", census, dead(0, 0)) }
 
 // The census and diameter of each estimate for one tree, in a file with the censuses 1 to 7.
 fn filled_in(history: [Record]) -> List<(Int, Diameter)> {
   stumps = List.filled_by(7, at => one_stem(9, "stump", 7 - at, dead(0, 0)))
-  estimates(history + stumps, []).map(record => (record.census, diameter_of(record)))
+  estimates_among(history + stumps).map(record => (record.census, diameter_of(record)))
 }
 
 test "each gap is filled in from the nearest census on each side, whatever the order of the rows" {
@@ -61,8 +71,8 @@ test "a tree isn't filled in before it's first alive, or after it's last alive" 
 }
 
 test "only the file's own censuses are filled in" {
-  expect estimates([measured(1, 10), measured(9, 10)], []).is_empty()
-  expect estimates([], []).is_empty()
+  expect estimates_among([measured(1, 10), measured(9, 10)]).is_empty()
+  expect estimates_among([]).is_empty()
 }
 
 test "a tree that resprouts isn't filled in on either side of its death, but is once it's back" {

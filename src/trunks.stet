@@ -31,13 +31,32 @@ pub spec fn loses_every_stem(stems: [Stem], earlier: Record, later: Record) -> B
   }
 }
 
+// Whether that never happens to a tree that's alive in the later record.
+pub spec fn no_trunk_is_replaced(records: [Record], stems: [Stem]) -> Bool {
+  every earlier in records {
+    every later in records {
+      if earlier.tag == later.tag and later.tree.status != :dead {
+        not loses_every_stem(stems, earlier, later)
+      }
+    }
+  }
+}
+
 // The stems of each tag in each census.
 pub type StemsByTree = Map<(Text, Int), List<Stem>>
 
-spec fn has_stems_of(by_tree: StemsByTree, stems: [Stem], tag: Text) -> Bool {
+// Whether this tree is alive, but has a dead stem in the same census.
+spec fn outlives_a_stem(stems: [Stem], record: Record) -> Bool {
+  record.tree.status != :dead and any row in stems {
+    row.tag == record.tag and row.census == record.census and row.status == :dead
+  }
+}
+
+// Whether `by_tree` has only real stems, and all of this tree's if it outlives one of them.
+spec fn has_stems_of(by_tree: StemsByTree, stems: [Stem], later: Record) -> Bool {
   (every stem in stems {
-    if stem.tag == tag {
-      by_tree.get((tag, stem.census)) is some(own) and own.has(stem)
+    if stem.tag == later.tag and outlives_a_stem(stems, later) {
+      by_tree.get((stem.tag, stem.census)) is some(own) and own.has(stem)
     }
   })
     and every key, own in by_tree {
@@ -45,11 +64,15 @@ spec fn has_stems_of(by_tree: StemsByTree, stems: [Stem], tag: Text) -> Bool {
     }
 }
 
-// Leaves out the trees that are never absent, which are nearly all of them.
-pub fn stems_by_tree(absences: [Absence], stems: [Stem]) -> StemsByTree {
-  claim every absence in absences { has_stems_of(result, stems, absence.earlier.tag) }
+// Keeps the stems of the few trees that are found again alive but with a dead stem, since no other
+// can have been replaced by a shoot. It takes the list, so that the rest are freed here.
+pub fn stems_by_tree(absences: [Absence], take stems: List<Stem>) -> StemsByTree {
+  claim every absence in absences { has_stems_of(result, stems, absence.later) }
 
-  tags = Set.of(absences.map(absence => absence.earlier.tag))
+  survivors = absences.filter(absence => absence.later.tree.is_alive())
+  found_again = Set.of(survivors.map(absence => (absence.later.tag, absence.later.census)))
+  dead = stems.filter(stem => not stem.is_alive() and found_again.has((stem.tag, stem.census)))
+  tags = Set.of(dead.map(stem => stem.tag))
   stems.filter(stem => tags.has(stem.tag)).group_by(stem => (stem.tag, stem.census))
 }
 
@@ -66,7 +89,9 @@ fn have_all_died(before: [Stem], after: [Stem]) -> Bool {
 
 fn is_replaced(earlier: Record, later: Record, stems: StemsByTree) -> Bool {
   claim every rows: [Stem] {
-    if earlier.tag == later.tag and has_stems_of(stems, rows, earlier.tag) {
+    if earlier.tag == later.tag
+        and later.tree.status != :dead
+        and has_stems_of(stems, rows, later) {
       result == loses_every_stem(rows, earlier, later)
     }
   }
