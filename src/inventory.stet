@@ -1,7 +1,7 @@
 // Reads a forest's inventory: a CSV file with one row for each tree, or stem, in each census.
 import ./contradictions { has_no_repeats, has_no_revivals, refuse_repeats, refuse_revivals }
 import ./file_options { FileOptions }
-import ./missed
+import ./missed { trees_to_fill_in }
 import ./records {
   Census, Record, are_censuses_of, are_distinct, into_censuses, stay_dead, trees_stay_dead,
 }
@@ -39,10 +39,10 @@ fn into_records(stems: [Stem], options: FileOptions) -> List<Record> {
 
 fn with_missed(take records: List<Record>, take stems: List<Stem>) -> List<Record> {
   proved require are_distinct(records)
-  claim result == records + missed.estimates(records, stems)
+  claim result == records + trees_to_fill_in(records, stems)
   claim if trees_stay_dead(records) { trees_stay_dead(result) }
 
-  filled = missed.estimates(records, stems)
+  filled = trees_to_fill_in(records, stems)
   records + filled
 }
 
@@ -64,7 +64,7 @@ pub fn read(text: Str, options: FileOptions = FileOptions {}) -> List<Census> {
     if into_records(stems, options) returns records {
       succeeds
         and if options.fill_missed {
-          are_censuses_of(result, records + missed.estimates(records, stems))
+          are_censuses_of(result, records + trees_to_fill_in(records, stems))
         } else {
           are_censuses_of(result, records)
         }

@@ -70,8 +70,9 @@ pub fn occupants_of(absences: [Absence], records: [Record]) -> Occupants {
   Occupants { by_spot, rows }
 }
 
-// A newcomer on a missing tree's very spot is most likely that tree, under a mistyped tag.
-pub fn Occupants.include_newcomer(self, census: Int, earlier: Record) -> Bool {
+// Whether a newcomer is alive in this census on the earlier record's very spot. It's most likely
+// the same tree, under a mistyped tag.
+pub fn Occupants.has_newcomer(self, census: Int, earlier: Record) -> Bool {
   claim every records: [Record] {
     if @knows(records, earlier.tree.position) { result == has_newcomer(records, census, earlier) }
   }

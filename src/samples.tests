@@ -40,6 +40,11 @@ pub fn one_stem(line: Int, tag: Str, census: Int, tree: Tree) -> Record {
   Record { line, tag, census, tree, living_stems: Int(tree.is_alive()) }
 }
 
+// One tree's record in a census that found it alive.
+pub fn measured(census: Int, diameter: Diameter) -> Record {
+  one_stem(2, "a", census, living(0, 0, diameter))
+}
+
 // Tags each tree by its index, as if the trees were on the lines after a header.
 pub fn census_of(forest: [Tree]) -> Census {
   records = List.filled_by(forest.size, at => one_stem(at + 2, "{at}", 1, forest[at]))
