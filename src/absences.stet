@@ -1,4 +1,6 @@
 // Finds where a tree has no row in a census, but has one on each side of it.
+part proofs/absences
+
 import ./records { Record, are_distinct }
 
 pub spec fn is_rising(numbers: [Int]) -> Bool {
@@ -44,30 +46,6 @@ spec fn are_consecutive(records: [Record], earlier: Record, later: Record) -> Bo
 // Whether a tree has no row in this census, and these are its nearest records on each side.
 pub spec fn is_absent(records: [Record], census: Int, earlier: Record, later: Record) -> Bool {
   are_consecutive(records, earlier, later) and earlier.census < census < later.census
-}
-
-spec fn is_history(records: [Record]) -> Bool {
-  every a in 0..records.size {
-    every b in 0..a {
-      records[b].tag == records[a].tag and records[b].census < records[a].census
-    }
-  }
-}
-
-// Whether `own` has all of this tree's records, and no others.
-spec fn is_all_of(own: [Record], records: [Record], tag: Text) -> Bool {
-  (every record in own { record.tag == tag and records.has(record) }) and every record in records {
-    if record.tag == tag { own.has(record) }
-  }
-}
-
-// Whether `places` is the indexes of just this tree's records, in order.
-spec fn are_places_of(places: [Int], records: [Record], tag: Text) -> Bool {
-  is_rising(places)
-    and (every at in places { 0 <= at < records.size and records[at].tag == tag })
-    and every at, record in records {
-      if record.tag == tag { places.has(at) }
-    }
 }
 
 // Groups the records' indexes, since copies would take as much memory again. The tags are in the
@@ -162,14 +140,8 @@ pub fn absences_in(records: [Record], numbers: [Int]) -> List<Absence> {
 
     history = history_at(places, records)
     found = absences_of(history, numbers)
-    prove every each in found { each.earlier.tag == tag and is_absence_in(each, records) }
-    prove every earlier in history { lists_absences(found, records, numbers, earlier) }
-    prove every earlier in records {
-      if earlier.tag == tag or lists_absences(absences, records, numbers, earlier) {
-        lists_absences(absences + found, records, numbers, earlier)
-      }
-    }
-
+    proof own_history_is_enough(found, history, records, numbers, tag)
+    proof appending_loses_none(absences, found, records, numbers)
     absences.append(found)
   }
 

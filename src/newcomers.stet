@@ -1,4 +1,6 @@
 // Guesses whether an absent tree is in a census after all, under another tag.
+part proofs/newcomers
+
 import ./absences { Absence }
 import ./records { Record, has_row }
 import ./trees { Point }
@@ -46,28 +48,10 @@ pub fn occupants_of(absences: [Absence], records: [Record]) -> Occupants {
   tags = Set.of(living.map(record => record.tag))
   own = records.filter(record => tags.has(record.tag))
   rows = Set.of(own.map(record => (record.tag, record.census)))
-  prove every other in living { tags.has(other.tag) }
-  prove every record in records {
-    if tags.has(record.tag) { rows.has((record.tag, record.census)) }
-  }
-
   by_spot = living.group_by(record => (record.census, record.tree.position))
-  prove every key, here in by_spot {
-    every other in here {
-      living.has(other) and key == (other.census, other.tree.position)
-    }
-  }
-
-  prove every absence in absences { spots.has(absence.earlier.tree.position) }
-  prove every record in records {
-    if spots.has(record.tree.position) and record.tree.status != :dead { living.has(record) }
-  }
-
-  prove every record in living {
-    by_spot.get((record.census, record.tree.position)) is some(here) and here.has(record)
-  }
-
-  Occupants { by_spot, rows }
+  occupants = Occupants { by_spot, rows }
+  proof every_spot_is_known(occupants, absences, records, spots, living, tags)
+  occupants
 }
 
 // Whether a newcomer is alive in this census on the earlier record's very spot. It's most likely

@@ -1,4 +1,6 @@
 // Guesses whether the records on each side of an absence are of the same trunk.
+part proofs/trunks
+
 import ./absences { Absence }
 import ./records { Record }
 import ./stems { Stem }
@@ -73,7 +75,10 @@ pub fn stems_by_tree(absences: [Absence], take stems: List<Stem>) -> StemsByTree
   found_again = Set.of(survivors.map(absence => (absence.later.tag, absence.later.census)))
   dead = stems.filter(stem => not stem.is_alive() and found_again.has((stem.tag, stem.census)))
   tags = Set.of(dead.map(stem => stem.tag))
-  stems.filter(stem => tags.has(stem.tag)).group_by(stem => (stem.tag, stem.census))
+  kept = stems.filter(stem => tags.has(stem.tag))
+  by_tree = kept.group_by(stem => (stem.tag, stem.census))
+  proof no_survivor_is_left_out(by_tree, absences, stems, found_again, tags, kept)
+  by_tree
 }
 
 fn have_all_died(before: [Stem], after: [Stem]) -> Bool {
