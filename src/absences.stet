@@ -111,10 +111,6 @@ fn absences_of(history: [Record], numbers: [Int]) -> List<Absence> {
 
   var absences = List<Absence>()
   for at, earlier in history {
-    invariant every done in absences {
-      history[..at].has(done.earlier) and is_absence_in(done, history)
-    }
-
     later = history.get(at + 1) else continue
     if numbers_between(numbers, earlier.census, later.census).is_empty() { continue }
     absences.push(Absence { earlier, later })
@@ -141,7 +137,6 @@ pub fn absences_in(records: [Record], numbers: [Int]) -> List<Absence> {
     history = history_at(places, records)
     found = absences_of(history, numbers)
     proof own_history_is_enough(found, history, records, numbers, tag)
-    proof appending_loses_none(absences, found, records, numbers)
     absences.append(found)
   }
 

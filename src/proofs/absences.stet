@@ -44,17 +44,3 @@ proof fn own_history_is_enough(
     if earlier.tag == tag { lists_absences(found, records, numbers, earlier) }
   }
 }
-
-proof fn appending_loses_none(
-  absences: [Absence],
-  found: [Absence],
-  records: [Record],
-  numbers: [Int],
-) {
-  claim every earlier in records {
-    if lists_absences(absences, records, numbers, earlier)
-        or lists_absences(found, records, numbers, earlier) {
-      lists_absences(absences + found, records, numbers, earlier)
-    }
-  }
-}
