@@ -1,9 +1,7 @@
 import csv
 import ./headers { ColumnInUse, MissingColumn, RepeatedColumn }
-import ./samples { by_stem, dead, living, one_stem }
+import ./samples { by_stem, dead, header, living, one_stem, stem_header }
 import ./stems { BadTree }
-
-const header = "tag,census,x,y,dbh,status\n"
 
 test "rows are grouped into censuses, earliest first" {
   rows = "b,2015,1.5,-2,30.1,alive\na,2010,0,0.001,8,alive\na,2015,0,0.001,NA,dead\n"
@@ -270,8 +268,6 @@ test "a header is refused just if two columns share a name, and its rows keep th
     }
   }
 }
-
-const stem_header = "tag,stem,census,x,y,dbh,status\n"
 
 fn read_with_stems(rows: [Str]) -> List<Census> { read(stem_header + rows.join("\n"), by_stem) }
 

@@ -1,9 +1,11 @@
-// Trees for the other tests.
+// Trees and files for the other tests.
 import random
 import ./file_options { FileOptions }
 import ./records { Census, Record }
 import ./trees { Centimeters, Coordinate, Diameter, Point, Tree }
 
+pub const header = "tag,census,x,y,dbh,status\n"
+pub const stem_header = "tag,stem,census,x,y,dbh,status\n"
 pub const by_stem = FileOptions { stem_column: "stem" }
 
 pub fn living(x: Coordinate, y: Coordinate, diameter: Diameter = 10) -> Tree {
