@@ -1,6 +1,6 @@
 import ./file_options { FileOptions }
 import ./inventory
-import ./samples { dead, measured, one_stem }
+import ./samples { StemRow, dead, measured, one_stem, stem_file }
 import ./trees { Diameter }
 
 // Fills in a file whose rows are these whole trees.
@@ -80,20 +80,31 @@ fn acceptable(take survey: Survey, has_stems: Bool) -> Survey {
 }
 
 // A stump makes sure that the file has every census.
-fn survey_text(survey: Survey) -> Text {
-  var text = "tag,stem,census,x,y,dbh,status\n"
+fn rows_of(survey: Survey) -> List<StemRow> {
+  var rows = List<StemRow>()
   for census in reverse 0..5 {
-    text.add("stump,0,{census},9,9,,dead\n")
+    rows.push(StemRow {
+      tag: "stump",
+      label: "0",
+      census,
+      x: "9",
+      y: "9",
+      dbh: "",
+      is_alive: false,
+    })
+
     for tag, visits in survey {
       Visit { spot, stems } = visits[census] else continue
+      (x, y) = ("{spot.x}e-3", "{spot.y}e-3")
       for label, stem in stems {
         if stem is :no_row { continue }
-        text.add("{tag},{label},{census},{spot.x}e-3,{spot.y}e-3,10,{stem.name}\n")
+        is_alive = stem is :alive
+        rows.push(StemRow { tag: "{tag}", label: "{label}", census, x, y, dbh: "10", is_alive })
       }
     }
   }
 
-  text
+  rows
 }
 
 // README.md's rules, one at a time.
@@ -119,10 +130,8 @@ fn should_fill(survey: Survey, tag: Int, census: Int) -> Bool {
 fn expect_rules_are_followed(drawn: Survey, has_stems: Bool) {
   survey = acceptable(drawn, has_stems)
   stem_column: Text? = if has_stems { "stem" } else { none }
-  for census in inventory.read(survey_text(survey), FileOptions {
-    stem_column,
-    fill_missed: true,
-  }) {
+  options = FileOptions { stem_column, fill_missed: true }
+  for census in inventory.read(stem_file(rows_of(survey)), options) {
     filled = census.records.filter(record => record.is_filled).map(record => record.tag)
     expected = [0, 1, 2].filter(tag => should_fill(survey, tag, census.number))
     expect filled.sorted() == expected.map(tag => "{tag}")

@@ -52,3 +52,24 @@ pub fn census_of(forest: [Tree]) -> Census {
   records = List.filled_by(forest.size, at => one_stem(at + 2, "{at}", 1, forest[at]))
   Census { number: 1, records }
 }
+
+// A row of a file of stems. The measurements are text, so each test chooses how they're written.
+pub data StemRow {
+  tag: Text,
+  label: Text,
+  census: Int,
+  x: Text,
+  y: Text,
+  dbh: Text,
+  is_alive: Bool,
+}
+
+pub fn stem_file(rows: [StemRow]) -> Text {
+  var text: Text = stem_header
+  for row in rows {
+    status = if row.is_alive { "alive" } else { "dead" }
+    text.add("{row.tag},{row.label},{row.census},{row.x},{row.y},{row.dbh},{status}\n")
+  }
+
+  text
+}

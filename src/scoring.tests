@@ -1,6 +1,6 @@
 import ./ground { Rectangle }
 import ./inventory
-import ./samples { Planting, by_stem, census_of, dead, living, scattered }
+import ./samples { Planting, StemRow, by_stem, census_of, dead, living, scattered, stem_file }
 import ./trees { Meters, Tree }
 
 fn square_plot(low: Int, high: Int) -> Method {
@@ -139,14 +139,17 @@ test "at a radius of half a meter, the correction falls short even among scatter
 
 // Reads each tree as three stems under one tag.
 fn coppiced(forest: [Tree]) -> List<Tree> {
-  var text = "tag,stem,census,x,y,dbh,status\n"
+  var rows = List<StemRow>()
   for tag, tree in forest {
-    (x, y) = (Meters.units(tree.position.x), Meters.units(tree.position.y))
-    life = if tree.status is :alive(dbh) { "{dbh},alive" } else { "NA,dead" }
-    for label in 1..=3 { text.add("{tag},{label},1,{x},{y},{life}\n") }
+    (x, y) = ("{Meters.units(tree.position.x)}", "{Meters.units(tree.position.y)}")
+    dbh: Text = if tree.status is :alive(diameter) { "{diameter}" } else { "NA" }
+    is_alive = tree.is_alive()
+    for label in 1..=3 {
+      rows.push(StemRow { tag: "{tag}", label: "{label}", census: 1, x, y, dbh, is_alive })
+    }
   }
 
-  inventory.read(text, by_stem)[0].records.map(record => record.tree)
+  inventory.read(stem_file(rows), by_stem)[0].records.map(record => record.tree)
 }
 
 // A plot has only a few dozen edge trees, so it takes hundreds of plots to settle within 1%.

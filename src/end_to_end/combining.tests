@@ -57,25 +57,22 @@ test "with --stems, neighbors measures between the trees' positions" with scenar
 
 test "a tree that resprouts competes only while it has a living stem" with scenarios {
   with_tool(() => {
-    write_file(
-      "in",
+    rows = """
+      H,1,2010,0,10,20,alive
+      H,2,2010,NA,NA,15,alive
+      A,1,2010,4,10,30,alive
+      B,1,2010,8,10,20,alive
+      H,1,2015,0,10,NA,dead
+      H,2,2015,NA,NA,NA,dead
+      A,1,2015,4,10,32,alive
+      B,1,2015,8,10,22,alive
+      H,1,2020,0,10,NA,dead
+      H,3,2020,NA,NA,3,alive
+      H,4,2020,NA,NA,4,alive
+      A,1,2020,4,10,35,alive
+      B,1,2020,8,10,25,alive
       """
-        tag,stem,census,x,y,dbh,status
-        H,1,2010,0,10,20,alive
-        H,2,2010,NA,NA,15,alive
-        A,1,2010,4,10,30,alive
-        B,1,2010,8,10,20,alive
-        H,1,2015,0,10,NA,dead
-        H,2,2015,NA,NA,NA,dead
-        A,1,2015,4,10,32,alive
-        B,1,2015,8,10,22,alive
-        H,1,2020,0,10,NA,dead
-        H,3,2020,NA,NA,3,alive
-        H,4,2020,NA,NA,4,alive
-        A,1,2020,4,10,35,alive
-        B,1,2020,8,10,25,alive
-        """,
-    )
+    write_file("in", stem_header + rows)
     expect run_command("moves in --radius 4 --plot 0,0,30,20 --stems stem") == prints("""
       Census 2010: 3 living trees, 1 near unmapped ground, 3 ranks move
       tag  old rank  new rank  change  old score  new score
@@ -97,16 +94,13 @@ test "a tree that resprouts competes only while it has a living stem" with scena
 
 test "only a tree's position has to be on mapped ground" with scenarios {
   with_tool(() => {
-    write_file(
-      "in",
+    rows = """
+      E,1,1,-0.4,-10,5,alive
+      E,2,1,0,-10,12,alive
+      E,3,1,9,-10,NA,dead
+      F,1,1,2,-10,26,alive
       """
-        tag,stem,census,x,y,dbh,status
-        E,1,1,-0.4,-10,5,alive
-        E,2,1,0,-10,12,alive
-        E,3,1,9,-10,NA,dead
-        F,1,1,2,-10,26,alive
-        """,
-    )
+    write_file("in", stem_header + rows)
     expect run_command("scores in --radius 2 --plot 0,-20,30,0 --stems stem") == prints("""
       {scores_header},stems,dbh,x,y
       1,E,1,1.000000,0.500000,2.000000,1,1,0,2,13.000,0.000,-10.000

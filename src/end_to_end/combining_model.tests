@@ -3,7 +3,7 @@ import random
 import server/scenarios { run_command, write_file }
 import /src/inventory
 import /src/main
-import /src/samples { by_stem, header }
+import /src/samples { StemRow, by_stem, header, stem_file }
 import ./lattice { Reach, Step, Tag, expect_reports_as_by_hand }
 
 // A row of a coppiced inventory. With so few tags, labels and sizes, stems often tie or clash.
@@ -13,15 +13,27 @@ type Label = a | b | c | d
 type Thickness = Int where 1 <= it <= 4
 type Year = Int where 1 <= it <= 2
 
-fn shoots_text(shoots: [Shoot]) -> Text {
-  rows = shoots.map(shoot => {
-    place = if shoot.spot is some((x, y)) { "{x},{y}" } else { "NA," }
-    life = if shoot.dbh is some(dbh) { "{dbh},alive" } else { "50,dead" }
-    "{shoot.tag.name},{shoot.label.name},{shoot.year},{place},{life}\n"
-  })
+// A dead stem keeps a large dbh in its row, which mustn't count.
+fn Shoot.row(self) -> StemRow {
+  (x, y): (Text, Text) = if @spot is some((east, north)) {
+    ("{east}", "{north}")
+  } else {
+    ("NA", "")
+  }
 
-  "tag,stem,census,x,y,dbh,status\n" + rows.join("")
+  dbh = "{@dbh else 50}"
+  StemRow {
+    tag: @tag.name,
+    label: @label.name,
+    census: @year,
+    x,
+    y,
+    dbh,
+    is_alive: @dbh is not none,
+  }
 }
+
+fn file_of(shoots: [Shoot]) -> Text { stem_file(shoots.map(shoot => shoot.row())) }
 
 // A tree as someone would combine it by hand.
 data Combined { tag: Text, year: Int, stems: Int, dbh: Text, x: Int, y: Int }
@@ -89,7 +101,7 @@ test "with --stems, the reports are those of trees that were combined by hand" (
   for shoot in drawn {
     longer = shoots + [shoot]
     if combined_trees(longer) is none {
-      expect inventory.read(shoots_text(longer), by_stem) fails _
+      expect inventory.read(file_of(longer), by_stem) fails _
     } else {
       shoots = longer
     }
@@ -109,7 +121,7 @@ test "with --stems, the reports are those of trees that were combined by hand" (
     .map(tree => "{tree.stems},{tree.dbh},{tree.x}.000,{tree.y}.000")
 
   scenarios.run(main.main, autostart: false, () => {
-    write_file("stems", shoots_text(shoots))
+    write_file("stems", file_of(shoots))
     write_file("trees", header + rows.join(""))
     expect_reports_as_by_hand(
       "stems --stems stem",

@@ -1,7 +1,7 @@
 // The commands with --fill-missed.
 import server/scenarios { run_command, write_file }
 import /src/old_module { OldModule, OldResult }
-import /src/samples { stem_header }
+import /src/samples { header, stem_header }
 import ./tool { method, neighbors_header, prints, refuses, scores_header, uncorrected, with_tool }
 
 const missed: [u8] = embed "../../examples/missed.csv"
@@ -32,18 +32,15 @@ test "a missed tree competes and is marked, but only with --fill-missed" with sc
 test "a filled-in tree stands where it last did, and its diameter's halves round up"
     with scenarios {
   with_tool(() => {
-    write_file(
-      "in",
+    rows = """
+      A,1,0,0,50,alive
+      A,2,1,0,10.002,alive
+      A,6,2,0,10,alive
+      A,7,2,0,90,alive
+      B,3,2,0,1,alive
+      B,5,2,0,1,alive
       """
-        tag,census,x,y,dbh,status
-        A,1,0,0,50,alive
-        A,2,1,0,10.002,alive
-        A,6,2,0,10,alive
-        A,7,2,0,90,alive
-        B,3,2,0,1,alive
-        B,5,2,0,1,alive
-        """,
-    )
+    write_file("in", header + rows)
     expect run_command("neighbors in {uncorrected} --fill-missed") == prints("""
       {neighbors_header}
       3,B,A,1.000,10.002000,10.002000
@@ -56,21 +53,18 @@ test "a filled-in tree stands where it last did, and its diameter's halves round
 
 test "with --stems, a missed tree is filled in, but not a missed stem" with scenarios {
   with_tool(() => {
-    write_file(
-      "in",
+    rows = """
+      H,1,2010,0,0,6,alive
+      H,2,2010,1,0,8,alive
+      L,1,2010,5,0,3,alive
+      L,2,2010,NA,NA,4,alive
+      L,1,2015,5,0,3,alive
+      H,1,2020,0,0,20,alive
+      H,2,2020,1,0,,dead
+      L,1,2020,5,0,6,alive
+      L,2,2020,NA,NA,8,alive
       """
-        tag,stem,census,x,y,dbh,status
-        H,1,2010,0,0,6,alive
-        H,2,2010,1,0,8,alive
-        L,1,2010,5,0,3,alive
-        L,2,2010,NA,NA,4,alive
-        L,1,2015,5,0,3,alive
-        H,1,2020,0,0,20,alive
-        H,2,2020,1,0,,dead
-        L,1,2020,5,0,6,alive
-        L,2,2020,NA,NA,8,alive
-        """,
-    )
+    write_file("in", stem_header + rows)
     expect run_command("scores in {uncorrected} --stems stem --fill-missed") == prints("""
       {scores_header},stems,dbh,x,y,filled
       2010,H,1,0.125000,1.000000,0.125000,2,2,0,2,10.000,1.000,0.000,no
@@ -85,15 +79,12 @@ test "with --stems, a missed tree is filled in, but not a missed stem" with scen
 
 test "moves counts and ranks a filled-in tree" with scenarios {
   with_tool(() => {
-    write_file(
-      "in",
+    rows = """
+      A,2010,0,10,18,alive
+      B,2015,4,10,24,alive
+      A,2020,0,10,34,alive
       """
-        tag,census,x,y,dbh,status
-        A,2010,0,10,18,alive
-        B,2015,4,10,24,alive
-        A,2020,0,10,34,alive
-        """,
-    )
+    write_file("in", header + rows)
     expect run_command("moves in --radius 4 --plot 0,0,30,20 --fill-missed") == prints("""
       Census 2010: 1 living tree, 1 near unmapped ground, 0 ranks move
 
@@ -110,21 +101,18 @@ test "moves counts and ranks a filled-in tree" with scenarios {
 test "only trees that are alive before and after are filled in, and verify counts them"
     with scenarios {
   with_tool(() => {
-    write_file(
-      "in",
+    rows = """
+      Z,2020,0,0,30,alive
+      M,2010,2,0,10,alive
+      Z,2010,0,0,10,alive
+      Gone,2010,50,0,10,alive
+      Lost,2010,70,0,10,alive
+      K,2015,0,1,10,alive
+      M,2020,2,0,10,alive
+      Lost,2020,70,0,,dead
+      New,2020,90,0,5,alive
       """
-        tag,census,x,y,dbh,status
-        Z,2020,0,0,30,alive
-        M,2010,2,0,10,alive
-        Z,2010,0,0,10,alive
-        Gone,2010,50,0,10,alive
-        Lost,2010,70,0,10,alive
-        K,2015,0,1,10,alive
-        M,2020,2,0,10,alive
-        Lost,2020,70,0,,dead
-        New,2020,90,0,5,alive
-        """,
-    )
+    write_file("in", header + rows)
     expect run_command("scores in --radius 2 --no-correction --fill-missed") == prints("""
       {scores_header},filled
       2010,M,1,0.500000,1.000000,0.500000,1,1,0,no
@@ -157,28 +145,25 @@ test "a tree that was last found dead doesn't compete until it has resprouted" w
 
 test "a tag that moves over 5 m isn't filled in, but a tree that shares a spot is" with scenarios {
   with_tool(() => {
-    write_file(
-      "in",
+    rows = """
+      Reused,2010,0,0,80,alive
+      Five,2010,20,0,10,alive
+      Over,2010,40,0,10,alive
+      Twin,2010,60,0,10,alive
+      Other,2010,60,0,20,alive
+      Beside,2010,80,0,10,alive
+      OnSnag,2010,100,0,10,alive
+      Other,2015,60,0,20,alive
+      New,2015,80.001,0,5,alive
+      Snag,2015,100,0,,dead
+      Reused,2020,300,200,2,alive
+      Five,2020,23,4,10,alive
+      Over,2020,43,4.001,10,alive
+      Twin,2020,60,0,10,alive
+      Beside,2020,80,0,10,alive
+      OnSnag,2020,100,0,10,alive
       """
-        tag,census,x,y,dbh,status
-        Reused,2010,0,0,80,alive
-        Five,2010,20,0,10,alive
-        Over,2010,40,0,10,alive
-        Twin,2010,60,0,10,alive
-        Other,2010,60,0,20,alive
-        Beside,2010,80,0,10,alive
-        OnSnag,2010,100,0,10,alive
-        Other,2015,60,0,20,alive
-        New,2015,80.001,0,5,alive
-        Snag,2015,100,0,,dead
-        Reused,2020,300,200,2,alive
-        Five,2020,23,4,10,alive
-        Over,2020,43,4.001,10,alive
-        Twin,2020,60,0,10,alive
-        Beside,2020,80,0,10,alive
-        OnSnag,2020,100,0,10,alive
-        """,
-    )
+    write_file("in", header + rows)
     expect run_command("scores in {uncorrected} --fill-missed") == prints("""
       {scores_header},filled
       2010,Reused,0,0.000000,1.000000,0.000000,3,3,0,no
@@ -206,25 +191,22 @@ test "a tag that moves over 5 m isn't filled in, but a tree that shares a spot i
 
 test "a trunk that dies isn't filled in from the shoot that replaces it" with scenarios {
   with_tool(() => {
-    write_file(
-      "in",
+    rows = """
+      Shoot,1,2000,0,0,60,alive
+      Late,1,2000,20,0,60,alive
+      Half,1,2000,40,0,6,alive
+      Half,2,2000,NA,NA,8,alive
+      Relabeled,1,2000,60,0,30,alive
+      B,1,2005,2,0,10,alive
+      Shoot,1,2010,0,0,,dead
+      Shoot,2,2010,0,0,1,alive
+      Late,1,2010,20,0,,dead
+      Half,1,2010,40,0,,dead
+      Half,2,2010,NA,NA,12,alive
+      Relabeled,a,2010,60,0,32,alive
+      Late,2,2015,20,0,1,alive
       """
-        tag,stem,census,x,y,dbh,status
-        Shoot,1,2000,0,0,60,alive
-        Late,1,2000,20,0,60,alive
-        Half,1,2000,40,0,6,alive
-        Half,2,2000,NA,NA,8,alive
-        Relabeled,1,2000,60,0,30,alive
-        B,1,2005,2,0,10,alive
-        Shoot,1,2010,0,0,,dead
-        Shoot,2,2010,0,0,1,alive
-        Late,1,2010,20,0,,dead
-        Half,1,2010,40,0,,dead
-        Half,2,2010,NA,NA,12,alive
-        Relabeled,a,2010,60,0,32,alive
-        Late,2,2015,20,0,1,alive
-        """,
-    )
+    write_file("in", stem_header + rows)
     expect run_command("scores in {uncorrected} --stems stem --fill-missed") == prints("""
       {scores_header},stems,dbh,x,y,filled
       2000,Shoot,0,0.000000,1.000000,0.000000,1,1,0,1,60.000,0.000,0.000,no
@@ -244,18 +226,15 @@ test "a trunk that dies isn't filled in from the shoot that replaces it" with sc
 
 test "a tree isn't filled in on top of itself under a mistyped tag" with scenarios {
   with_tool(() => {
-    write_file(
-      "in",
+    rows = """
+      007,2010,0,0,10,alive
+      B,2010,4,0,22,alive
+      7,2015,0,0,11,alive
+      B,2015,4,0,22,alive
+      007,2020,0,0,12,alive
+      B,2020,4,0,22,alive
       """
-        tag,census,x,y,dbh,status
-        007,2010,0,0,10,alive
-        B,2010,4,0,22,alive
-        7,2015,0,0,11,alive
-        B,2015,4,0,22,alive
-        007,2020,0,0,12,alive
-        B,2020,4,0,22,alive
-        """,
-    )
+    write_file("in", header + rows)
     expect run_command("scores in {uncorrected} --fill-missed") == prints("""
       {scores_header},filled
       2010,007,1,0.550000,1.000000,0.550000,1,1,0,no
@@ -270,17 +249,14 @@ test "a tree isn't filled in on top of itself under a mistyped tag" with scenari
 
 test "a newcomer only keeps a tree out of the census that it's in" with scenarios {
   with_tool(() => {
-    write_file(
-      "in",
+    rows = """
+      007,2000,0,0,10,alive
+      7,2005,0,0,12,alive
+      B,2005,3,0,30,alive
+      B,2010,3,0,30,alive
+      007,2020,0,0,20,alive
       """
-        tag,census,x,y,dbh,status
-        007,2000,0,0,10,alive
-        7,2005,0,0,12,alive
-        B,2005,3,0,30,alive
-        B,2010,3,0,30,alive
-        007,2020,0,0,20,alive
-        """,
-    )
+    write_file("in", header + rows)
     expect run_command("scores in {uncorrected} --fill-missed") == prints("""
       {scores_header},filled
       2000,007,0,0.000000,1.000000,0.000000,1,1,0,no
@@ -295,16 +271,13 @@ test "a newcomer only keeps a tree out of the census that it's in" with scenario
 
 test "a repeated tag is still refused with --fill-missed" with scenarios {
   with_tool(() => {
-    write_file(
-      "in",
+    rows = """
+      A,2010,0,0,10,alive
+      B,2015,4,0,20,alive
+      A,2020,0,0,12,alive
+      A,2020,0,0,14,alive
       """
-        tag,census,x,y,dbh,status
-        A,2010,0,0,10,alive
-        B,2015,4,0,20,alive
-        A,2020,0,0,12,alive
-        A,2020,0,0,14,alive
-        """,
-    )
+    write_file("in", header + rows)
     expect run_command("scores in {uncorrected} --fill-missed")
       == refuses("in: line 5: this tag is already in this census, on line 4")
   })

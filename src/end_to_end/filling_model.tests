@@ -3,7 +3,7 @@ import server/scenarios { run_command, write_file }
 import /src/file_options { FileOptions }
 import /src/inventory
 import /src/main
-import /src/samples { by_stem }
+import /src/samples { StemRow, by_stem, stem_file }
 import ./lattice { Reach, Step, Tag, expect_reports_as_by_hand }
 
 // A row of an inventory whose censuses are unevenly spaced. A tree with no dbh is dead.
@@ -14,14 +14,19 @@ type Thousandths = Int where 1 <= it <= 40_000
 fn Entry.year(self) -> Int { [-3, 1, 2, 5, 13][@round] }
 
 // Each census has a stem of its own, so that any tree may resprout with --stems.
-fn entries_text(entries: [Entry]) -> Text {
-  rows = entries.map(entry => {
-    life = if entry.dbh is some(dbh) { "{dbh}e-3,alive" } else { ",dead" }
-    "{entry.tag.name},{entry.round},{entry.year()},{entry.x},{entry.y},{life}\n"
-  })
-
-  "tag,stem,census,x,y,dbh,status\n" + rows.join("")
+fn Entry.row(self) -> StemRow {
+  StemRow {
+    tag: @tag.name,
+    label: "{@round}",
+    census: @year(),
+    x: "{@x}",
+    y: "{@y}",
+    dbh: if @dbh is some(dbh) { "{dbh}e-3" } else { "" },
+    is_alive: @dbh is not none,
+  }
 }
+
+fn file_of(entries: [Entry]) -> Text { stem_file(entries.map(entry => entry.row())) }
 
 // The row that someone would add by hand, or none if this tree wasn't missed in this round.
 fn missed_entry(entries: [Entry], tag: Tag, round: Round) -> Entry? {
@@ -61,15 +66,15 @@ test "with --fill-missed, the reports are those of a file that was filled in by 
   file_options = if has_stems { by_stem } else { FileOptions {} }
   var entries = List<Entry>()
   for entry in drawn {
-    _ = inventory.read(entries_text(entries + [entry]), file_options) catch _ { continue }
+    _ = inventory.read(file_of(entries + [entry]), file_options) catch _ { continue }
     entries.push(entry)
   }
 
   added = missed_entries(entries)
   stems_option = if has_stems { " --stems stem" } else { "" }
   scenarios.run(main.main, autostart: false, () => {
-    write_file("in", entries_text(entries))
-    write_file("by_hand", entries_text(entries + added))
+    write_file("in", file_of(entries))
+    write_file("by_hand", file_of(entries + added))
     expect_reports_as_by_hand(
       "in{stems_option} --fill-missed",
       reach,
@@ -92,8 +97,8 @@ test "a tree is filled in as it would be by hand, whichever censuses find it ali
     }
   }
 
-  filled = inventory.read(entries_text(entries), FileOptions { ..by_stem, fill_missed: true })
-  by_hand = inventory.read(entries_text(entries + missed_entries(entries)), by_stem)
+  filled = inventory.read(file_of(entries), FileOptions { ..by_stem, fill_missed: true })
+  by_hand = inventory.read(file_of(entries + missed_entries(entries)), by_stem)
   expect filled.map(census => census.records.map(record => record.tree))
     == by_hand.map(census => census.records.map(record => record.tree))
 }

@@ -46,18 +46,15 @@ test "a gap is corrected for as an edge is" with scenarios {
 test "the trees of an L-shaped plot are corrected, and --top keeps those that enter or leave it"
     with scenarios {
   with_tool(() => {
-    write_file(
-      "in",
+    rows = """
+      A,2020,15,10,20,alive
+      B,2020,11,10,30,alive
+      C,2020,30,0,10,alive
+      D,2020,26,0,10,alive
+      E,2020,0,10,40,alive
+      F,2020,4,10,20,alive
       """
-        tag,census,x,y,dbh,status
-        A,2020,15,10,20,alive
-        B,2020,11,10,30,alive
-        C,2020,30,0,10,alive
-        D,2020,26,0,10,alive
-        E,2020,0,10,40,alive
-        F,2020,4,10,20,alive
-        """,
-    )
+    write_file("in", header + rows)
     l_shape = "--radius 4 --plot 0,0,30,20 --gap 15,10,30,20"
     expect run_command("scores in {l_shape}") == prints("""
       {scores_header}
@@ -80,16 +77,13 @@ test "the trees of an L-shaped plot are corrected, and --top keeps those that en
 
 test "a dead tree may be in a gap, but a living one can't be even a millimeter in" with scenarios {
   with_tool(() => {
-    write_file(
-      "in",
+    rows = """
+      A,2010,15,10,20,alive
+      Snag,2010,20,15,,dead
+      A,2020,15,10,22,alive
+      B,2020,15.001,10.001,5,alive
       """
-        tag,census,x,y,dbh,status
-        A,2010,15,10,20,alive
-        Snag,2010,20,15,,dead
-        A,2020,15,10,22,alive
-        B,2020,15.001,10.001,5,alive
-        """,
-    )
+    write_file("in", header + rows)
     expect run_command("scores in --radius 4 --plot 0,0,30,20 --gap 15,10,30,20")
       == refuses("in: line 5: this living tree isn't on mapped ground")
   })
