@@ -69,7 +69,8 @@ fn history_at(places: [Int], records: [Record]) -> List<Record> {
   places.map(at => records[at]).sorted_by(record => record.census)
 }
 
-// Two records of one tree, with none of its own in between.
+// Two records of one tree that skip at least one of the file's censuses, with none of its own in
+// between.
 pub data Absence { earlier: Record, later: Record }
 
 spec fn is_absence_in(absence: Absence, records: [Record]) -> Bool {
@@ -101,8 +102,7 @@ spec fn are_apart(absences: [Absence]) -> Bool {
   }
 }
 
-// Returns those that skip a census. `history` is one tree's records, and `numbers` is the file's
-// censuses. Both are earliest first.
+// `history` is one tree's records, and `numbers` is the file's censuses. Both are earliest first.
 fn absences_of(history: [Record], numbers: [Int]) -> List<Absence> {
   proved require is_history(history), is_rising(numbers)
   claim every absence in result { is_absence_in(absence, history) }

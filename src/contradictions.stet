@@ -23,7 +23,7 @@ pub fn refuse_repeats(stems: [Stem]) {
     }
 
     if seen.get((stem.tag, stem.label, stem.census)) is some(earlier) {
-      fail BadRecord { line: stem.line, problem: :repeated_tag(stems[earlier].line) }
+      fail BadRecord { line: stem.line, problem: :already_in_census(stems[earlier].line) }
     }
 
     seen[(stem.tag, stem.label, stem.census)] = at

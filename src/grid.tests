@@ -13,7 +13,7 @@ test "a tree at exactly the radius is a neighbor, and one a millimeter further i
   expect grid.neighbors(0) == [1, 3]
 }
 
-test "two stems on one spot compete with each other, and not with themselves" {
+test "two trees on one spot compete with each other, and not with themselves" {
   grid = Grid([living(7, 7), living(7, 7)], 5000)
   expect grid.neighbors(0) == [1] and grid.neighbors(1) == [0]
 }

@@ -53,7 +53,7 @@ test "numbers are read as R writes them" {
 test "a tag can't be in one census twice" {
   expect read(header + "a,1,0,0,5,alive\na,2,0,0,5,alive\na ,1,9,9,,dead") fails BadRecord {
     line: 4,
-    problem: :repeated_tag(2),
+    problem: :already_in_census(2),
   }
 }
 
@@ -316,7 +316,7 @@ test "labels are trimmed and then compared exactly, within their tree" {
   rows = ["a,{first},1,0,0,5,alive", "b,{first},1,0,0,5,alive", "a,{second},1,0,0,,dead"]
   expect read_with_stems(rows.map(row => row[..])) fails BadRecord {
     line: 4,
-    problem: :repeated_tag(2),
+    problem: :already_in_census(2),
   }
 
   distinct = ["7", "007", "a", "A", "", "NA"].map(label => "a,{label},1,0,0,5,alive\n")

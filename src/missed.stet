@@ -29,8 +29,7 @@ spec fn is_missed(
 pub fn trees_to_fill_in(records: [Record], take stems: List<Stem>) -> List<Record> {
   proved require are_distinct(records)
 
-  // These two define the answer. Just the trees that the rules allow are filled in, and all of
-  // them.
+  // These two define the answer: only trees that the rules allow are filled in, and all of them.
   claim every filled in result { is_allowed(filled, records, stems) }
   claim has_every_missed_tree(result, records, stems)
 

@@ -24,7 +24,7 @@ fn filled_in(history: [Record]) -> List<(Int, Diameter)> {
   })
 }
 
-test "each gap is filled in from the nearest census on each side, whatever the order of the rows" {
+test "each absence is filled in from the nearest census on each side, whatever the rows' order" {
   expect filled_in([measured(7, 50), measured(1, 1), measured(5, 40), measured(2, 10)])
     == [(3, 20), (4, 30), (6, 45)]
 }

@@ -7,7 +7,7 @@ test "a pair's score is the ratio of the diameters over the distance" {
   expect OldModule.pair_scores(living(0, 0), []).is_empty()
 }
 
-test "stems closer than 0.1 m count as 0.1 m apart" {
+test "trees closer than 0.1 m count as 0.1 m apart" {
   neighbors = [living(0, 0), living(99, 0), living(125, 0)]
   expect OldModule.pair_scores(living(0, 0), neighbors) == [10.0, 10.0, 8.0]
 }

@@ -35,7 +35,8 @@ pub spec fn trees_stay_dead(records: [Record]) -> Bool {
   }
 }
 
-// The records are in the order of their first rows.
+// Its own trees come first, in the order of their first rows there. Any that are filled in follow,
+// in the order of their tags' first rows in the whole file.
 pub data Census { number: Int, records: List<Record> }
 
 pub spec fn stay_dead(earlier: Census, later: Census) -> Bool {

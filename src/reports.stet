@@ -1,4 +1,5 @@
-// Writes the results as CSV, for R, Python or a spreadsheet.
+// Writes the results as CSV, for R or Python. Tags aren't escaped, so a spreadsheet would run one
+// such as =1+1 as a formula.
 import csv
 import io
 import ./file_options { FileOptions }

@@ -15,7 +15,7 @@ pub type Problem =
   | bad_position
   | half_position
   | bad_diameter
-  | repeated_tag(earlier_line: Int)
+  | already_in_census(earlier_line: Int)
   | already_dead(death_line: Int)
 
 pub fn BadRecord.message(self, options: FileOptions) -> Text {
@@ -26,7 +26,7 @@ pub fn BadRecord.message(self, options: FileOptions) -> Text {
     :bad_position => "x and y must be within 100000000 of 0, with at most 3 decimals"
     :half_position => "a stem needs both x and y, or neither"
     :bad_diameter => "a living {noun} needs a dbh above 0 and up to 10000, with at most 3 decimals"
-    :repeated_tag(line) => "this {name} is already in this census, on line {line}"
+    :already_in_census(line) => "this {name} is already in this census, on line {line}"
     :already_dead(line) => "this {noun} is alive, but was dead in an earlier census, on line {line}"
   }
 

@@ -193,7 +193,8 @@ spec fn is_unscorable(trees: [Tree], method: Method, index: Int) -> Bool {
     }
 }
 
-// The three lists line up, and have an item for each living tree, in the order of the file.
+// The three lists line up, and have an item for each living tree. They're in the order of the
+// census's records, so any filled-in trees come last.
 pub data Ranking { standings: List<Standing>, old_ranks: List<Int>, new_ranks: List<Int> }
 
 pub fn Ranking.of(census: Census, method: Method) -> Ranking {

@@ -107,8 +107,8 @@ fn EdgeTotals.percent_errors(self) -> (F64, F64) {
   ((100.0 * (@before / @truth - 1.0)).round(), (100.0 * (@after / @truth - 1.0)).round())
 }
 
-// A tree's fellow stems are all mapped, but their large part of its score is scaled up too.
-test "where stems stand three to a spot, the correction overshoots" {
+// The others in a tree's clump are all mapped, but their large part of its score is scaled up too.
+test "where separate trees stand three to a spot, the correction overshoots" {
   var totals = EdgeTotals {}
   for seed in 0..20 {
     forest = scattered(150, 72_000, u64(seed)).flat_map(tree => List.filled(3, tree))
@@ -127,7 +127,7 @@ test "in a plantation, the correction's error depends on where the border falls"
   expect along_rows.percent_errors() == (-21.0, 23.0)
 }
 
-// Stems within 0.1 m add less than 1 / distance, so the ground there gets too much of the weight.
+// Trees within 0.1 m add less than 1 / distance, so the ground there gets too much of the weight.
 test "at a radius of half a meter, the correction falls short even among scattered trees" {
   var totals = EdgeTotals {}
   for seed in 0..60 {

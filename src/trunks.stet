@@ -33,7 +33,7 @@ pub spec fn loses_every_stem(stems: [Stem], earlier: Record, later: Record) -> B
   }
 }
 
-// Whether that never happens to a tree that's alive in the later record.
+// Whether no tree that's alive in a census has lost every stem that it had in another.
 pub spec fn no_trunk_is_replaced(records: [Record], stems: [Stem]) -> Bool {
   every earlier in records {
     every later in records {
